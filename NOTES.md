@@ -1,0 +1,16 @@
+# Notes
+
+## Open questions
+- **Is a minute good if its flags are clean, but it has more counts than coincidence can explain?** SPEC.md defines a good minute by its flags alone, so it is. It gets the largest correction that there is, a factor of e, and is reported as *capped*, since its true counts may be higher. A network might rather drop it.
+- **Which coincidence model is meant?** We use the Poisson one, in which a particle is counted only if the beam was empty when it arrived. The simpler dead-time formula agrees within 1% for losses of up to 10%, and corrects less above that.
+- **Are an hour's totals of raw counts, or of corrected ones?** We add up the corrected ones.
+- **Should an hour with no minutes at all be reported as invalid?** We don't report it. Otherwise a clock that's set from 1970 to today would stall the sampling loop, and flood the station with empty hours.
+
+## Rules that must always hold
+1. An hour is valid exactly when its good minutes reach the configured minimum, and an invalid hour has no averages.
+2. A minute is good exactly when its flags carry none of the disqualifying bits.
+3. An hour's totals are the sum of its good minutes' corrected counts, channel by channel.
+4. A corrected count is never below its raw count.
+5. Adding a minute never allocates or frees memory, and never stalls the sampling loop.
+6. No minute is counted twice, or in another hour than its own.
+7. A finished hour is kept until its upload is confirmed. If there's no room left for it, the loss is counted.
