@@ -1,0 +1,107 @@
+// One clock hour's totals, and the rules for which minutes go into them.
+
+import ./coincidence { Beam }
+import ./counts { Counts }
+
+pub type MinGoodMinutes = Int where 1 <= it <= 60
+
+pub data Settings {
+  beam: Beam,
+  // A minute that has any of these bits in its flags is dropped.
+  disqualifying_flags: u32,
+  min_good_minutes: MinGoodMinutes,
+}
+
+// What the counter reported for one minute.
+pub data Minute<n> { start: Moment, counts: [u32; n], flow_ml_per_minute: u32, flags: u32 = 0 }
+
+// What became of a minute. A capped one is good too, but its counts were too high to correct fully.
+pub type Outcome<n> = good(Counts<n>) | capped(Counts<n>) | dropped
+
+pub type Hour<n> {
+  // The number of whole hours from the start of 1970 to this one.
+  pub readonly number: Int,
+  pub readonly settings: Settings,
+  // The minutes that were added, whether good or not.
+  pub readonly reported_minutes: Int,
+  pub readonly good_minutes: Int,
+  // How many of the good minutes were capped. If any were, the totals may be too low.
+  pub readonly capped_minutes: Int,
+  // The sum of the good minutes' corrected counts.
+  pub readonly totals: Counts<n>,
+  pub readonly history: ProofOnly<List<Minute<n>>>,
+}
+  claim 0 <= @capped_minutes <= @good_minutes <= @reported_minutes <= 60
+  claim @reported_minutes == @history.size
+  claim @good_minutes == @history.count(minute => is_good(minute, @settings))
+  claim every channel in 0..n {
+    identical(@totals.channels[channel], good_total(@history, @settings, channel))
+  }
+
+internal fn Hour.new<n>(number: Int, settings: Settings) -> Hour<n> {
+  claim result.number == number and result.settings == settings and result.history.size == 0
+
+  Hour {
+    number,
+    settings,
+    reported_minutes: 0,
+    good_minutes: 0,
+    capped_minutes: 0,
+    totals: Counts.zero(),
+    history: proof_only([]),
+  }
+}
+
+internal fn Hour.add<n>(edit self, minute: Minute<n>) -> Outcome<n> {
+  proved require @reported_minutes < 60
+
+  claim @history == old @history + [minute]
+  claim @number == old @number and @settings == old @settings
+  claim (result is :dropped) == not is_good(minute, @settings)
+
+  @reported_minutes += 1
+  @history = proof_only(@history + [minute])
+  if (minute.flags & @settings.disqualifying_flags) != 0 { return :dropped }
+
+  correction = @settings.beam.correct(minute.counts, minute.flow_ml_per_minute)
+  @good_minutes += 1
+  @totals += correction.counts
+  if not correction.is_capped { return :good(correction.counts) }
+  @capped_minutes += 1
+  :capped(correction.counts)
+}
+
+pub fn Hour.start<n>(self) -> Moment { Moment.epoch() + 1h * @number }
+
+pub fn Hour.is_valid<n>(self) -> Bool {
+  claim result
+    == (@history.count(minute => is_good(minute, @settings)) >= @settings.min_good_minutes)
+
+  @good_minutes >= @settings.min_good_minutes
+}
+
+// Returns each channel's mean corrected count per good minute, or none if the hour is invalid.
+pub fn Hour.averages<n>(self) -> Counts<n>? {
+  claim (result is not none) == @is_valid()
+  claim if result is some(averages) {
+    every channel in 0..n {
+      identical(averages.channels[channel], @totals.channels[channel] / F64(@good_minutes))
+    }
+  }
+
+  if @is_valid() { @totals / F64(@good_minutes) } else { none }
+}
+
+pub spec fn is_good<n>(minute: Minute<n>, settings: Settings) -> Bool {
+  (minute.flags & settings.disqualifying_flags) == 0
+}
+
+// One channel's corrected counts, added up over the good minutes in the order that they came.
+pub spec fn good_total<n>(minutes: [Minute<n>], settings: Settings, channel: Int) -> F64 {
+  require 0 <= channel < n
+
+  last = minutes.last() else return 0.0
+  earlier = good_total(minutes[..minutes.size - 1], settings, channel)
+  if not is_good(last, settings) { return earlier }
+  earlier + settings.beam.correct(last.counts, last.flow_ml_per_minute).counts.channels[channel]
+}
