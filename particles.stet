@@ -1,9 +1,11 @@
-// Corrects an optical particle counter's counts for coincidence loss.
+// Corrects an optical particle counter's counts for coincidence loss, and rolls them into hourly
+// averages for a station to upload. It reads no clock, does no I/O and uses no heap.
 
 pub module
 
-must not panic
+must only panic explicitly
 
+import ./backlog { Backlog }
 import ./coincidence
 import ./counts
 import ./hour
@@ -18,3 +20,143 @@ pub type MinGoodMinutes = hour.MinGoodMinutes
 pub type Minute<n> = hour.Minute<n>
 pub type Outcome<n> = hour.Outcome<n>
 pub type Settings = hour.Settings
+
+// Flags for a counter that has no layout of its own. Any other bits work as well.
+pub const laser_fault: u32 = 1
+pub const flow_fault: u32 = 2
+pub const saturation: u32 = 4
+
+// A minute was refused, since the averager is already past it. A repeat is `behind` by one minute.
+pub data OutOfOrder { behind: Duration }
+
+OutOfOrder is Shown {
+  fn text(self) -> Text {
+    "the minute is out of order, and is {@behind} behind the next one due"
+  }
+}
+
+// Averages a counter's n channels, and keeps up to `capacity` finished hours until they're
+// uploaded.
+pub type Averager<n, capacity> {
+  pub readonly settings: Settings,
+  // The hour that's being filled.
+  pub readonly current: Hour<n>?,
+  finished: Backlog<Hour<n>, capacity>,
+  // The number of the first clock minute that can still be added.
+  next_minute: Int,
+}
+  claim no_minute_yet <= @next_minute <= -no_minute_yet
+  claim if @current is some(open) {
+    open.settings == @settings
+      and 1 <= open.reported_minutes <= @next_minute - 60 * open.number <= 60
+  }
+
+  // The hour has only its own minutes, and none of them twice.
+  claim if @current is some(open) {
+    every at, minute in open.history {
+      60 * open.number <= minute_number(minute.start) < @next_minute and every earlier in 0..at {
+        minute_number(open.history[earlier].start) < minute_number(minute.start)
+      }
+    }
+  }
+
+// This is before the number of any minute that a Moment can be in.
+const no_minute_yet = -(1 << 40)
+
+pub fn Averager.new<n, capacity>(settings: Settings) -> Averager<n, capacity> {
+  require capacity > 0
+
+  claim result.settings == settings and result.current is none and result.finished.size == 0
+  claim every start: Moment { not result.is_past(start) }
+
+  Averager { settings, current: none, finished: Backlog.new(), next_minute: no_minute_yet }
+}
+
+// Adds a minute to its hour. If that's a new hour, the one before it is finished first.
+pub fn Averager.add<n, capacity>(edit self, minute: Minute<n>) -> Outcome<n> fails OutOfOrder {
+  spec hour_number = minute_number(minute.start).floor_div(60)
+
+  claim never allocates
+  claim never frees
+  claim terminates
+  claim never panics except [backlog.too_many_lost]
+
+  claim fails == (old self).is_past(minute.start)
+  claim if fails { identical(self, old self) }
+  claim @settings == old @settings
+  claim if succeeds { @next_minute == minute_number(minute.start) + 1 }
+  claim if succeeds { (result is :dropped) == not hour.is_good(minute, @settings) }
+  claim if succeeds {
+    @current is some(open)
+      and open.number == hour_number
+      and if old @current is some(before) and before.number == hour_number {
+        open.history == before.history + [minute] and identical(@finished, old @finished)
+      } else {
+        open.history == [minute] and @has_kept_hour_of(old self)
+      }
+  }
+
+  number = minute_number(minute.start)
+  if number < @next_minute { fail OutOfOrder { behind: 1m * (@next_minute - number) } }
+
+  this_hour = number.floor_div(60)
+  if @current?.number != this_hour { @finish_hour() }
+  var open = @current else Hour<n>.new(this_hour, @settings)
+  outcome = open.add(minute)
+  @current = open
+  @next_minute = number + 1
+  outcome
+}
+
+fn Averager.finish_hour<n, capacity>(edit self) {
+  if @current.take() is some(open) { @finished.push(open) }
+}
+
+// Returns the oldest finished hour whose upload hasn't been confirmed, whether it's valid or not.
+pub fn Averager.next_upload<n, capacity>(self) -> Hour<n>? {
+  claim identical(result, @finished.get(0))
+
+  @finished.get(0)
+}
+
+// Forgets an hour that `next_upload` returned. It does nothing if that hour has been pushed out in
+// the meantime, so a slow upload can't take a later hour with it.
+pub fn Averager.confirm_upload<n, capacity>(edit self, uploaded: Hour<n>) {
+  claim identical(self, Averager { ..old self, finished: @finished })
+  claim if (old self).next_upload() is some(oldest) and oldest.number == uploaded.number {
+    @finished.is_after_removal(old @finished)
+  } else {
+    identical(@finished, old @finished)
+  }
+
+  if @next_upload()?.number == uploaded.number { @finished.remove_oldest() }
+}
+
+// How many finished hours were pushed out by newer ones before their upload was confirmed.
+pub fn Averager.lost_hours<n, capacity>(self) -> u64 {
+  claim result == @finished.lost
+
+  @finished.lost
+}
+
+// Counts clock minutes from the start of 1970. It takes the nearest one, so that a counter which
+// samples on the minute can start a little early or late.
+fn minute_number(start: Moment) -> Int {
+  claim -30_000_000 <= start.micros() - result * 60_000_000 < 30_000_000
+
+  (start.micros() + 30_000_000).floor_div(60_000_000)
+}
+
+// Whether it's too late to add a minute that starts at this time.
+pub spec fn Averager.is_past<n, capacity>(self, start: Moment) -> Bool {
+  minute_number(start) < @next_minute
+}
+
+// Whether the hour that `before` was filling, if any, is now the newest of the finished ones.
+pub spec fn Averager.has_kept_hour_of<n, capacity>(self, before: Averager<n, capacity>) -> Bool {
+  if before.current is some(open) {
+    @finished.is_after_push(before.finished, open)
+  } else {
+    identical(@finished, before.finished)
+  }
+}

@@ -1,0 +1,95 @@
+const settings = Settings {
+  beam: Beam { transit_ns: 6000, at_flow_ml_per_minute: 1000 },
+  disqualifying_flags: laser_fault | flow_fault,
+  min_good_minutes: 2,
+}
+
+fn time_at(minutes: Int) -> Moment { Moment.epoch() + 1m * minutes }
+
+fn minute_at(start: Moment, flags: u32 = 0) -> Minute<2> {
+  Minute { start, counts: [1000, 10], flow_ml_per_minute: 1000, flags }
+}
+
+fn add_at<capacity>(edit averager: Averager<2, capacity>, minutes: [Int]) {
+  for number in minutes { _ = averager.add(minute_at(time_at(number))) }
+}
+
+// Uploads every finished hour, and returns each one's number and its good minutes.
+fn Averager.upload_all<n, capacity>(edit self) -> List<(Int, Int)> {
+  var uploaded = List<(Int, Int)>()
+  while @next_upload() is some(finished) {
+    uploaded.push((finished.number, finished.good_minutes))
+    @confirm_upload(finished)
+  }
+
+  uploaded
+}
+
+test "an hour is finished by the first minute of a later one, even a bad one" {
+  var averager = Averager<2, 4>.new(settings)
+  add_at(edit averager, List.filled_by(60, number => number))
+  expect averager.next_upload() is none and averager.current?.good_minutes == 60
+
+  expect averager.add(minute_at(time_at(60), laser_fault)) is :dropped
+  expect averager.upload_all() == [(0, 60)]
+}
+
+test "an hour of only bad minutes is uploaded as invalid, and one of no minutes isn't uploaded" {
+  var averager = Averager<2, 4>.new(settings)
+  for number in 0..60 { _ = averager.add(minute_at(time_at(number), flow_fault)) }
+  add_at(edit averager, [180])
+  expect averager.next_upload()?.is_valid() == false
+  expect averager.upload_all() == [(0, 0)]
+}
+
+test "a repeated or earlier minute is refused, and changes nothing" {
+  var averager = Averager<2, 4>.new(settings)
+  add_at(edit averager, [58, 61])
+  totals = averager.current?.totals
+  expect averager.add(minute_at(time_at(61) + 29s)) fails OutOfOrder { behind: 1m }
+  expect averager.add(minute_at(time_at(59))) fails OutOfOrder { behind: 3m }
+  expect averager.current?.totals == totals and averager.current?.reported_minutes == 1
+  expect averager.upload_all() == [(0, 1)]
+}
+
+test "a counter that starts a little before or after each minute loses none" {
+  var averager = Averager<2, 4>.new(settings)
+  for number in 0..=60 {
+    _ = averager.add(minute_at(time_at(number) + if number % 2 == 0 { -20ms } else { 20ms }))
+  }
+
+  expect averager.upload_all() == [(0, 60)]
+}
+
+test "hours before 1970 are split like any others" {
+  var averager = Averager<2, 4>.new(settings)
+  add_at(edit averager, [-61, -60, -1, 0])
+  expect averager.upload_all() == [(-2, 1), (-1, 2)]
+}
+
+test "the clock can leap from the first time that there is to the last" {
+  var averager = Averager<2, 4>.new(settings)
+  add_at(edit averager, [Int.min_value(), Int.max_value()])
+  expect averager.upload_all().size == 1
+  expect averager.add(minute_at(time_at(Int.min_value()))) fails OutOfOrder { .. }
+}
+
+test "an hour stays until its upload is confirmed" {
+  var averager = Averager<2, 4>.new(settings)
+  add_at(edit averager, [0, 60, 120])
+  first = averager.next_upload() else panic("two hours are finished")
+  expect averager.next_upload()?.number == 0
+
+  averager.confirm_upload(first)
+  averager.confirm_upload(first)
+  expect averager.upload_all() == [(1, 1)]
+}
+
+test "confirming an hour that was pushed out during its upload loses no other" {
+  var averager = Averager<2, 2>.new(settings)
+  add_at(edit averager, [0, 60, 120])
+  slow = averager.next_upload() else panic("two hours are finished")
+  add_at(edit averager, [180])
+  averager.confirm_upload(slow)
+  expect averager.upload_all() == [(1, 1), (2, 1)] and averager.lost_hours() == 1
+}
