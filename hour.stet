@@ -22,6 +22,8 @@ pub type Hour<n> {
   // The number of whole hours from the start of 1970 to this one.
   pub readonly number: Int,
   pub readonly settings: Settings,
+  // Counts an averager's hours from 0. It tells two reports of one clock hour apart.
+  pub readonly serial: u64,
   // The minutes that were added, whether good or not.
   pub readonly reported_minutes: Int,
   pub readonly good_minutes: Int,
@@ -38,12 +40,13 @@ pub type Hour<n> {
     identical(@totals.channels[channel], good_total(@history, @settings, channel))
   }
 
-internal fn Hour.new<n>(number: Int, settings: Settings) -> Hour<n> {
+internal fn Hour.new<n>(number: Int, settings: Settings, serial: u64 = 0) -> Hour<n> {
   claim result.number == number and result.settings == settings and result.history.size == 0
 
   Hour {
     number,
     settings,
+    serial,
     reported_minutes: 0,
     good_minutes: 0,
     capped_minutes: 0,

@@ -44,6 +44,7 @@ pub type Averager<n, capacity> {
   finished: Backlog<Hour<n>, capacity>,
   // The number of the first clock minute that can still be added.
   next_minute: Int,
+  next_serial: u64 = 0,
 }
   claim no_minute_yet <= @next_minute <= -no_minute_yet
   claim if @current is some(open) {
@@ -62,6 +63,8 @@ pub type Averager<n, capacity> {
 
 // This is before the number of any minute that a Moment can be in.
 const no_minute_yet = -(1 << 40)
+
+const minute_micros = 60_000_000
 
 pub fn Averager.new<n, capacity>(settings: Settings) -> Averager<n, capacity> {
   require capacity > 0
@@ -101,15 +104,50 @@ pub fn Averager.add<n, capacity>(edit self, minute: Minute<n>) -> Outcome<n> fai
 
   this_hour = number.floor_div(60)
   if @current?.number != this_hour { @finish_hour() }
-  var open = @current else Hour<n>.new(this_hour, @settings)
+  var open = @current else Hour<n>.new(this_hour, @settings, @next_serial)
   outcome = open.add(minute)
   @current = open
   @next_minute = number + 1
   outcome
 }
 
+// Finishes the current hour if it ended at least a minute ago, which leaves time for its last
+// minute to arrive. Call it now and then, so that the hour is uploaded even if the counter is
+// silent.
+pub fn Averager.finish_if_over<n, capacity>(edit self, now: Moment) {
+  claim never allocates
+  claim never frees
+
+  claim @settings == old @settings
+  claim if old @current is some(open) and now.micros() >= (60 * open.number + 61) * minute_micros {
+    @current is none and @has_kept_hour_of(old self) and @next_minute == 60 * (open.number + 1)
+  } else {
+    identical(self, old self)
+  }
+
+  end = 60 * ((@current?.number else return) + 1)
+  if now.micros().floor_div(minute_micros) <= end { return }
+  @finish_hour()
+  @next_minute = end
+}
+
+// Finishes the current hour as it stands, and accepts a minute of any time next. It's for a
+// shutdown, or a clock that was set back. A clock hour may then be reported a second time.
+pub fn Averager.restart<n, capacity>(edit self) {
+  claim never allocates
+  claim never frees
+
+  claim @settings == old @settings and @current is none and @has_kept_hour_of(old self)
+  claim every start: Moment { not @is_past(start) }
+
+  @finish_hour()
+  @next_minute = no_minute_yet
+}
+
 fn Averager.finish_hour<n, capacity>(edit self) {
-  if @current.take() is some(open) { @finished.push(open) }
+  open = @current.take() else return
+  @finished.push(open)
+  @next_serial = @next_serial +% 1
 }
 
 // Returns the oldest finished hour whose upload hasn't been confirmed, whether it's valid or not.
@@ -123,28 +161,24 @@ pub fn Averager.next_upload<n, capacity>(self) -> Hour<n>? {
 // the meantime, so a slow upload can't take a later hour with it.
 pub fn Averager.confirm_upload<n, capacity>(edit self, uploaded: Hour<n>) {
   claim identical(self, Averager { ..old self, finished: @finished })
-  claim if (old self).next_upload() is some(oldest) and oldest.number == uploaded.number {
+  claim if (old self).next_upload() is some(oldest) and oldest.serial == uploaded.serial {
     @finished.is_after_removal(old @finished)
   } else {
     identical(@finished, old @finished)
   }
 
-  if @next_upload()?.number == uploaded.number { @finished.remove_oldest() }
+  if @next_upload()?.serial == uploaded.serial { @finished.remove_oldest() }
 }
 
 // How many finished hours were pushed out by newer ones before their upload was confirmed.
-pub fn Averager.lost_hours<n, capacity>(self) -> u64 {
-  claim result == @finished.lost
-
-  @finished.lost
-}
+pub fn Averager.lost_hours<n, capacity>(self) -> u64 { @finished.lost }
 
 // Counts clock minutes from the start of 1970. It takes the nearest one, so that a counter which
 // samples on the minute can start a little early or late.
 fn minute_number(start: Moment) -> Int {
   claim -30_000_000 <= start.micros() - result * 60_000_000 < 30_000_000
 
-  (start.micros() + 30_000_000).floor_div(60_000_000)
+  (start.micros() + minute_micros / 2).floor_div(minute_micros)
 }
 
 // Whether it's too late to add a minute that starts at this time.

@@ -93,3 +93,35 @@ test "confirming an hour that was pushed out during its upload loses no other" {
   averager.confirm_upload(slow)
   expect averager.upload_all() == [(1, 1), (2, 1)] and averager.lost_hours() == 1
 }
+
+test "a silent counter's hour is finished a minute after it ends, and can't be reopened" {
+  var averager = Averager<2, 4>.new(settings)
+  add_at(edit averager, [10, 11])
+  averager.finish_if_over(time_at(61) - 1us)
+  expect averager.next_upload() is none
+
+  averager.finish_if_over(time_at(61))
+  expect averager.upload_all() == [(0, 2)]
+  expect averager.add(minute_at(time_at(59))) fails OutOfOrder { behind: 1m }
+  expect averager.add(minute_at(time_at(60))) is :good(_)
+}
+
+test "a restart recovers from one time that was far in the future" {
+  var averager = Averager<2, 4>.new(settings)
+  add_at(edit averager, [0, 1, 6_000_000])
+  expect averager.add(minute_at(time_at(3))) fails OutOfOrder { .. }
+
+  averager.restart()
+  add_at(edit averager, [3, 4, 5, 60])
+  expect averager.upload_all() == [(0, 2), (100_000, 1), (0, 3)]
+}
+
+test "confirming one report of a clock hour leaves another report of it" {
+  var averager = Averager<2, 1>.new(settings)
+  add_at(edit averager, [30])
+  averager.restart()
+  slow = averager.next_upload() else panic("the restart finished an hour")
+  add_at(edit averager, [20, 21, 60])
+  averager.confirm_upload(slow)
+  expect averager.upload_all() == [(0, 2)]
+}
