@@ -40,6 +40,11 @@ pub type Hour<n> {
     identical(@totals.channels[channel], good_total(@history, @settings, channel))
   }
 
+  // No reading, however odd, makes a total negative, infinite or NaN.
+  claim every channel in 0..n {
+    0.0 <= @totals.channels[channel] <= 1.2e10 * F64(@good_minutes)
+  }
+
 internal fn Hour.new<n>(number: Int, settings: Settings, serial: u64 = 0) -> Hour<n> {
   claim result.number == number and result.settings == settings and result.history.size == 0
 

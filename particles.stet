@@ -89,6 +89,10 @@ pub fn Averager.add<n, capacity>(edit self, minute: Minute<n>) -> Outcome<n> fai
   claim @settings == old @settings
   claim if succeeds { @next_minute == minute_number(minute.start) + 1 }
   claim if succeeds { (result is :dropped) == not hour.is_good(minute, @settings) }
+  claim if succeeds and result is :good(corrected) | :capped(corrected) {
+    every channel in 0..n { corrected.channels[channel] >= F64(minute.counts[channel]) }
+  }
+
   claim if succeeds {
     @current is some(open)
       and open.number == hour_number
