@@ -1,0 +1,53 @@
+// A station's sampling loop, over a made-up morning. Smoke drifts in after 7:00, the pump fails for
+// part of the next hour, and the uplink is down until 9:30.
+import particles { Averager, Beam, Hour, Minute, Settings }
+
+const settings = Settings {
+  beam: Beam { transit_ns: 6000, at_flow_ml_per_minute: 1200 },
+  disqualifying_flags: particles.laser_fault | particles.flow_fault | particles.saturation,
+  min_good_minutes: 45,
+}
+
+const six_oclock = Moment.from_seconds(1_799_301_600)
+
+// Stands in for the counter, which has three size channels.
+fn read_counter(minutes_since_six: Int) -> Minute<3> {
+  has_pump_failed = 130 <= minutes_since_six < 150
+  Minute {
+    start: six_oclock + 1m * minutes_since_six,
+    counts: if minutes_since_six < 60 { [24_000, 900, 3] } else { [1_500_000, 60_000, 40] },
+    flow_ml_per_minute: if has_pump_failed { 0 } else { 1200 },
+    flags: if has_pump_failed { particles.flow_fault } else { 0 },
+  }
+}
+
+// Stands in for the uplink.
+fn upload(hour: Hour<3>) {
+  summary = if hour.averages() is some(averages) {
+    averages.channels.map(count => count.to_fixed(1)).join(" ")
+  } else {
+    "invalid"
+  }
+
+  Console.print("{hour.start()} {hour.good_minutes} good, {hour.capped_minutes} capped: {summary}")
+}
+
+fn main() {
+  var averager = Averager<3, 24>.new(settings)
+  for minutes_since_six in 0..=240 {
+    minute = read_counter(minutes_since_six)
+    _ = averager.add(minute) catch refusal {
+      Log.line("{refusal}")
+
+      // This is no mere repeat. The clock was wrong, and the averager would wait for it to catch
+      // up.
+      if refusal.behind > 1h { averager.restart() }
+    }
+
+    is_uplink_up = minutes_since_six >= 210
+    if is_uplink_up and averager.next_upload() is some(hour) {
+      upload(hour)
+      averager.confirm_upload(hour)
+    }
+  }
+}
