@@ -14,3 +14,12 @@
 5. Adding a minute never allocates or frees memory, and never stalls the sampling loop.
 6. No minute is counted twice, or in another hour than its own.
 7. A finished hour is kept until its upload is confirmed. If there's no room left for it, the loss is counted.
+
+## Other rules
+- Hours are clock hours in UTC.
+- A minute belongs to the clock minute that's nearest to its start, and a tie goes to the later one. So one that starts at 10:59:45 is the first of 11:00's.
+- A dropped minute still takes its place in time, so a second report of it is refused.
+- The minimum of good minutes is from 1 to 60, since an hour of none has no average.
+- Corrected counts keep their fractions.
+- A minute with no counts is never capped, even with no flow.
+- After a restart, a clock hour may be reported again, under a new `serial`. Each report is judged by its own minutes, and they're never merged.
