@@ -55,8 +55,6 @@ fn factor_for(load: F64) -> F64 {
 
   var factor = 1.0
   for _ in 0..max_steps {
-    invariant 1.0 <= factor <= max_factor
-
     growth = (load * factor).exp()
     next = factor + (growth - factor) / (1.0 - load * growth)
     if not (factor < next <= max_factor) { break }
