@@ -1,7 +1,5 @@
 // A number of particles for each of a counter's n size channels.
 
-import arrays
-
 // Corrected counts keep their fractions. Rounding them would undo the correction in the coarse
 // channels, which may see only a few particles a minute.
 pub data Counts<n> { channels: [F64; n] }
@@ -11,5 +9,9 @@ pub Counts is vector
 pub fn Counts.zero<n>() -> Counts<n> { Counts { channels: [0.0; n] } }
 
 pub fn Counts.from_raw<n>(raw: [u32; n]) -> Counts<n> {
-  Counts { channels: arrays.map(raw, count => F64(count)) }
+  claim every channel in 0..n { identical(result.channels[channel], F64(raw[channel])) }
+
+  var channels = [0.0; n]
+  for channel in 0..n { channels[channel] = F64(raw[channel]) }
+  Counts { channels }
 }
