@@ -20,8 +20,11 @@ fn time_minutes(label: Str, count: u32) {
       counts,
       flow_ml_per_minute: 1000,
     })
+
+    averager.finish_if_over(Moment.epoch() + 1m * (number + 1))
   }
 
+  averager.restart()
   ns = (Clock.monotonic() - began).micros() * 1000 / minutes
   averages = averager.next_upload()?.averages() else panic("every hour was valid")
   Console.print("{label}: {ns} ns a minute, averaging {averages.channels[1].to_fixed(1)}")

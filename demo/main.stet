@@ -32,9 +32,16 @@ fn upload(hour: Hour<3>) {
   Console.print("{hour.start()} {hour.good_minutes} good, {hour.capped_minutes} capped: {summary}")
 }
 
+fn upload_finished_hours(edit averager: Averager<3, 24>) {
+  while averager.next_upload() is some(hour) {
+    upload(hour)
+    averager.confirm_upload(hour)
+  }
+}
+
 fn main() {
   var averager = Averager<3, 24>.new(settings)
-  for minutes_since_six in 0..=240 {
+  for minutes_since_six in 0..240 {
     minute = read_counter(minutes_since_six)
     _ = averager.add(minute) catch refusal {
       Log.line("{refusal}")
@@ -44,10 +51,14 @@ fn main() {
       if refusal.behind > 1h { averager.restart() }
     }
 
+    // A real station passes its clock's time, and does this even when the counter sends nothing.
+    averager.finish_if_over(minute.start + 1m)
+
     is_uplink_up = minutes_since_six >= 210
-    if is_uplink_up and averager.next_upload() is some(hour) {
-      upload(hour)
-      averager.confirm_upload(hour)
-    }
+    if is_uplink_up { upload_finished_hours(edit averager) }
   }
+
+  // The station is shutting down, so the last hour is finished as it stands.
+  averager.restart()
+  upload_finished_hours(edit averager)
 }
