@@ -30,6 +30,11 @@ const max_load = 1.0 / max_factor
 const max_steps = 32
 
 pub fn Beam.correct<n>(self, raw: [u32; n], flow_ml_per_minute: u32) -> Correction<n> {
+  claim never allocates
+  claim never frees
+  claim terminates
+  claim never panics
+
   claim every channel in 0..n { result.counts.channels[channel] >= F64(raw[channel]) }
   claim every channel in 0..n { result.counts.channels[channel] <= 2.72 * F64(raw[channel]) }
 

@@ -79,9 +79,21 @@ internal fn Hour.add<n>(edit self, minute: Minute<n>) -> Outcome<n> {
   :capped(correction.counts)
 }
 
-pub fn Hour.start<n>(self) -> Moment { Moment.epoch() + 1h * @number }
+pub fn Hour.start<n>(self) -> Moment {
+  claim never allocates
+  claim never frees
+  claim terminates
+  claim never panics
+
+  Moment.epoch() + 1h * @number
+}
 
 pub fn Hour.is_valid<n>(self) -> Bool {
+  claim never allocates
+  claim never frees
+  claim terminates
+  claim never panics
+
   claim result
     == (@history.count(minute => is_good(minute, @settings)) >= @settings.min_good_minutes)
 
@@ -90,6 +102,11 @@ pub fn Hour.is_valid<n>(self) -> Bool {
 
 // Returns each channel's mean corrected count per good minute, or none if the hour is invalid.
 pub fn Hour.averages<n>(self) -> Counts<n>? {
+  claim never allocates
+  claim never frees
+  claim terminates
+  claim never panics
+
   claim (result is not none) == @is_valid()
   claim if result is some(averages) {
     every channel in 0..n {

@@ -69,6 +69,11 @@ const minute_micros = 60_000_000
 pub fn Averager.new<n, capacity>(settings: Settings) -> Averager<n, capacity> {
   require capacity > 0
 
+  claim never allocates
+  claim never frees
+  claim terminates
+  claim never panics
+
   claim result.settings == settings and result.current is none and result.finished.size == 0
   claim every start: Moment { not result.is_past(start) }
 
@@ -121,6 +126,8 @@ pub fn Averager.add<n, capacity>(edit self, minute: Minute<n>) -> Outcome<n> fai
 pub fn Averager.finish_if_over<n, capacity>(edit self, now: Moment) {
   claim never allocates
   claim never frees
+  claim terminates
+  claim never panics except [backlog.too_many_lost]
 
   claim @settings == old @settings
   claim if old @current is some(open) and now.micros() >= (60 * open.number + 61) * minute_micros {
@@ -140,6 +147,8 @@ pub fn Averager.finish_if_over<n, capacity>(edit self, now: Moment) {
 pub fn Averager.restart<n, capacity>(edit self) {
   claim never allocates
   claim never frees
+  claim terminates
+  claim never panics except [backlog.too_many_lost]
 
   claim @settings == old @settings and @current is none and @has_kept_hour_of(old self)
   claim every start: Moment { not @is_past(start) }
@@ -156,6 +165,11 @@ fn Averager.finish_hour<n, capacity>(edit self) {
 
 // Returns the oldest finished hour whose upload hasn't been confirmed, whether it's valid or not.
 pub fn Averager.next_upload<n, capacity>(self) -> Hour<n>? {
+  claim never allocates
+  claim never frees
+  claim terminates
+  claim never panics
+
   claim identical(result, @finished.get(0))
 
   @finished.get(0)
@@ -164,6 +178,11 @@ pub fn Averager.next_upload<n, capacity>(self) -> Hour<n>? {
 // Forgets an hour that `next_upload` returned. It does nothing if that hour has been pushed out in
 // the meantime, so a slow upload can't take a later hour with it.
 pub fn Averager.confirm_upload<n, capacity>(edit self, uploaded: Hour<n>) {
+  claim never allocates
+  claim never frees
+  claim terminates
+  claim never panics
+
   claim identical(self, Averager { ..old self, finished: @finished })
   claim if (old self).next_upload() is some(oldest) and oldest.serial == uploaded.serial {
     @finished.is_after_removal(old @finished)
@@ -175,7 +194,14 @@ pub fn Averager.confirm_upload<n, capacity>(edit self, uploaded: Hour<n>) {
 }
 
 // How many finished hours were pushed out by newer ones before their upload was confirmed.
-pub fn Averager.lost_hours<n, capacity>(self) -> u64 { @finished.lost }
+pub fn Averager.lost_hours<n, capacity>(self) -> u64 {
+  claim never allocates
+  claim never frees
+  claim terminates
+  claim never panics
+
+  @finished.lost
+}
 
 // Counts clock minutes from the start of 1970. It takes the nearest one, so that a counter which
 // samples on the minute can start a little early or late.

@@ -28,6 +28,18 @@ fn time_minutes(label: Str, count: u32) {
   ns = (Clock.monotonic() - began).micros() * 1000 / minutes
   averages = averager.next_upload()?.averages() else panic("every hour was valid")
   Console.print("{label}: {ns} ns a minute, averaging {averages.channels[1].to_fixed(1)}")
+  check_waiting_hours(edit averager)
+}
+
+// Every hour has to be either waiting, in its place, or counted as lost.
+fn check_waiting_hours(edit averager: Averager<32, 168>) {
+  var due = Moment.epoch() + 1h * Int(averager.lost_hours())
+  while averager.next_upload() is some(hour) and hour.start() == due {
+    averager.confirm_upload(hour)
+    due += 1h
+  }
+
+  if due != Moment.epoch() + 1m * minutes { panic("the hour of {due} is missing") }
 }
 
 fn main() {

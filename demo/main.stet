@@ -61,4 +61,7 @@ fn main() {
   // The station is shutting down, so the last hour is finished as it stands.
   averager.restart()
   upload_finished_hours(edit averager)
+  if averager.lost_hours() > 0 {
+    Log.line("{averager.lost_hours()} hours were never uploaded")
+  }
 }
