@@ -32,8 +32,7 @@ pub type Hour<n> {
   // The sum of the good minutes' corrected counts.
   pub readonly totals: Counts<n>,
   pub readonly history: ProofOnly<List<Minute<n>>>,
-}
-  claim 0 <= @capped_minutes <= @good_minutes <= @reported_minutes <= 60
+} where 0 <= capped_minutes <= good_minutes <= reported_minutes <= 60
   claim @reported_minutes == @history.size
   claim @good_minutes == @history.count(minute => is_good(minute, @settings))
   claim every channel in 0..n {
@@ -61,6 +60,7 @@ internal fn Hour.new<n>(number: Int, settings: Settings, serial: u64 = 0) -> Hou
 }
 
 internal fn Hour.add<n>(edit self, minute: Minute<n>) -> Outcome<n> {
+  require @reported_minutes < 60
   proved require @reported_minutes < 60
 
   claim @history == old @history + [minute]

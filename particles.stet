@@ -158,6 +158,9 @@ pub fn Averager.restart<n, capacity>(edit self) {
 }
 
 fn Averager.finish_hour<n, capacity>(edit self) {
+  claim @current is none and @has_kept_hour_of(old self)
+  claim @settings == old @settings and @next_minute == old @next_minute
+
   open = @current.take() else return
   @finished.push(open)
   @next_serial = @next_serial +% 1
