@@ -35,6 +35,7 @@ pub type Hour<n> {
 } where 0 <= capped_minutes <= good_minutes <= reported_minutes <= 60
   claim @reported_minutes == @history.size
   claim @good_minutes == @history.count(minute => is_good(minute, @settings))
+  claim @capped_minutes == @history.count(minute => is_capped(minute, @settings))
   claim every channel in 0..n {
     identical(@totals.channels[channel], good_total(@history, @settings, channel))
   }
@@ -66,6 +67,12 @@ internal fn Hour.add<n>(edit self, minute: Minute<n>) -> Outcome<n> {
   claim @history == old @history + [minute]
   claim @number == old @number and @settings == old @settings
   claim (result is :dropped) == not is_good(minute, @settings)
+  claim (result is :capped(_)) == is_capped(minute, @settings)
+  claim if result is :good(counts) | :capped(counts) {
+    identical(counts, @settings.beam.correct(minute.counts, minute.flow_ml_per_minute).counts)
+  }
+
+  claim @has_tallied(result, old self)
 
   @reported_minutes += 1
   @history = proof_only(@history + [minute])
@@ -121,6 +128,12 @@ pub spec fn is_good<n>(minute: Minute<n>, settings: Settings) -> Bool {
   (minute.flags & settings.disqualifying_flags) == 0
 }
 
+// A dropped minute is never corrected, so it's never capped either.
+pub spec fn is_capped<n>(minute: Minute<n>, settings: Settings) -> Bool {
+  is_good(minute, settings)
+    and settings.beam.correct(minute.counts, minute.flow_ml_per_minute).is_capped
+}
+
 // One channel's corrected counts, added up over the good minutes in the order that they came.
 pub spec fn good_total<n>(minutes: [Minute<n>], settings: Settings, channel: Int) -> F64 {
   require 0 <= channel < n
@@ -129,4 +142,19 @@ pub spec fn good_total<n>(minutes: [Minute<n>], settings: Settings, channel: Int
   earlier = good_total(minutes[..minutes.size - 1], settings, channel)
   if not is_good(last, settings) { return earlier }
   earlier + settings.beam.correct(last.counts, last.flow_ml_per_minute).counts.channels[channel]
+}
+
+// Whether the hour has changed by just what the outcome says. With no `before`, it started empty.
+pub spec fn Hour.has_tallied<n>(self, outcome: Outcome<n>, before: Hour<n>?) -> Bool {
+  @reported_minutes == (before?.reported_minutes else 0) + 1
+    and @good_minutes == (before?.good_minutes else 0) + if outcome is :dropped { 0 } else { 1 }
+    and @capped_minutes
+      == (before?.capped_minutes else 0) + if outcome is :capped(_) { 1 } else { 0 }
+    and every channel in 0..n {
+      earlier = if before is some(hour) { hour.totals.channels[channel] } else { 0.0 }
+      identical(@totals.channels[channel], match outcome {
+        :good(counts) | :capped(counts) => earlier + counts.channels[channel]
+        :dropped => earlier
+      })
+    }
 }

@@ -94,6 +94,11 @@ pub fn Averager.add<n, capacity>(edit self, minute: Minute<n>) -> Outcome<n> fai
   claim @settings == old @settings
   claim if succeeds { @next_minute == minute_number(minute.start) + 1 }
   claim if succeeds { (result is :dropped) == not hour.is_good(minute, @settings) }
+  claim if succeeds { (result is :capped(_)) == hour.is_capped(minute, @settings) }
+  claim if succeeds and result is :good(corrected) | :capped(corrected) {
+    identical(corrected, @settings.beam.correct(minute.counts, minute.flow_ml_per_minute).counts)
+  }
+
   claim if succeeds and result is :good(corrected) | :capped(corrected) {
     every channel in 0..n { corrected.channels[channel] >= F64(minute.counts[channel]) }
   }
@@ -102,9 +107,11 @@ pub fn Averager.add<n, capacity>(edit self, minute: Minute<n>) -> Outcome<n> fai
     @current is some(open)
       and open.number == hour_number
       and if old @current is some(before) and before.number == hour_number {
-        open.history == before.history + [minute] and identical(@finished, old @finished)
+        open.history == before.history + [minute]
+          and open.has_tallied(result, before)
+          and identical(@finished, old @finished)
       } else {
-        open.history == [minute] and @has_kept_hour_of(old self)
+        open.history == [minute] and open.has_tallied(result, none) and @has_kept_hour_of(old self)
       }
   }
 
