@@ -51,6 +51,8 @@ pub fn Backlog.remove_oldest<T: Plain + Copy, capacity>(edit self) {
 
 // Brings an index that has run past the last slot around to the first ones.
 fn wrap(index: Size, capacity: Size) -> Size {
+  claim if index < 2 * capacity { result == index % capacity }
+
   if index < capacity { index } else { index - capacity }
 }
 

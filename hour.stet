@@ -46,7 +46,8 @@ pub type Hour<n> {
   }
 
 internal fn Hour.new<n>(number: Int, settings: Settings, serial: u64 = 0) -> Hour<n> {
-  claim result.number == number and result.settings == settings and result.history.size == 0
+  claim result.number == number and result.settings == settings and result.serial == serial
+  claim result.history.size == 0
 
   Hour {
     number,
@@ -65,7 +66,7 @@ internal fn Hour.add<n>(edit self, minute: Minute<n>) -> Outcome<n> {
   proved require @reported_minutes < 60
 
   claim @history == old @history + [minute]
-  claim @number == old @number and @settings == old @settings
+  claim @number == old @number and @settings == old @settings and @serial == old @serial
   claim (result is :dropped) == not is_good(minute, @settings)
   claim (result is :capped(_)) == is_capped(minute, @settings)
   claim if result is :good(counts) | :capped(counts) {

@@ -61,6 +61,13 @@ pub type Averager<n, capacity> {
     }
   }
 
+  // The serial numbers run on from the oldest waiting hour to the current one, so no two of those
+  // hours have the same one.
+  claim if @current is some(open) { open.serial == @next_serial }
+  claim every at in 0..@finished.size {
+    @finished.get(at) is some(waiting) and @age_of(waiting) == @finished.size - at
+  }
+
 // This is before the number of any minute that a Moment can be in.
 const no_minute_yet = -(1 << 40)
 
@@ -75,6 +82,7 @@ pub fn Averager.new<n, capacity>(settings: Settings) -> Averager<n, capacity> {
   claim never panics
 
   claim result.settings == settings and result.current is none and result.finished.size == 0
+  claim result.next_serial == 0 and result.lost_hours() == 0
   claim every start: Moment { not result.is_past(start) }
 
   Averager { settings, current: none, finished: Backlog.new(), next_minute: no_minute_yet }
@@ -110,6 +118,7 @@ pub fn Averager.add<n, capacity>(edit self, minute: Minute<n>) -> Outcome<n> fai
         open.history == before.history + [minute]
           and open.has_tallied(result, before)
           and identical(@finished, old @finished)
+          and @next_serial == old @next_serial
       } else {
         open.history == [minute] and open.has_tallied(result, none) and @has_kept_hour_of(old self)
       }
@@ -226,11 +235,29 @@ pub spec fn Averager.is_past<n, capacity>(self, start: Moment) -> Bool {
   minute_number(start) < @next_minute
 }
 
-// Whether the hour that `before` was filling, if any, is now the newest of the finished ones.
+// Whether the hour that `before` was filling, if any, is now the newest of the finished ones, and
+// has used up its serial number.
 pub spec fn Averager.has_kept_hour_of<n, capacity>(self, before: Averager<n, capacity>) -> Bool {
   if before.current is some(open) {
-    @finished.is_after_push(before.finished, open)
+    @finished.is_after_push(before.finished, open) and @next_serial == before.next_serial +% 1
   } else {
-    identical(@finished, before.finished)
+    identical(@finished, before.finished) and @next_serial == before.next_serial
+  }
+}
+
+// How many hours have been finished since this one began, going by its serial number. That's 0 for
+// the current hour, and 1 for the newest finished one.
+pub spec fn Averager.age_of<n, capacity>(self, hour: Hour<n>) -> Int {
+  Int(@next_serial -% hour.serial)
+}
+
+// The hour of that age, if the averager still has it.
+pub spec fn Averager.hour_aged<n, capacity>(self, age: Int) -> Hour<n>? {
+  if age == 0 {
+    @current
+  } else if 0 < age <= @finished.size {
+    @finished.get(@finished.size - age)
+  } else {
+    none
   }
 }

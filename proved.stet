@@ -7,6 +7,8 @@ import ./particles { Averager, Counts, Hour, Minute, Settings }
 const channels = 32
 const capacity = 168
 
+pub type Call = add(Minute<channels>) | finish_if_over(Moment) | restart | confirm(Hour<channels>)
+
 // The checks for allocating and freeing only look at code that's called, so this calls it all.
 pub fn call_everything(settings: Settings, minute: Minute<channels>, now: Moment) {
   claim never allocates
@@ -21,4 +23,35 @@ pub fn call_everything(settings: Settings, minute: Minute<channels>, now: Moment
   _ = (hour.start(), hour.is_valid(), hour.averages())
   _ = (hour.totals + Counts<channels>.zero()) * 0.5
   averager.confirm_upload(hour)
+}
+
+// However slow an upload is, and whatever happens meanwhile, confirming it forgets no other hour.
+pub fn confirm_late(
+  edit averager: Averager<channels, capacity>,
+  meanwhile: [Call],
+) -> ProofOnly<Bool> {
+  claim result
+
+  uploaded = averager.next_upload() else return proof_only(true)
+  for done, call in meanwhile {
+    invariant 1 <= averager.age_of(uploaded) <= capacity + done
+    invariant if averager.hour_aged(averager.age_of(uploaded)) is some(held) {
+      identical(held, uploaded)
+    }
+
+    make(edit averager, call)
+  }
+
+  spec before = averager
+  averager.confirm_upload(uploaded)
+  proof_only(identical(averager, before) or identical(before.next_upload(), some(uploaded)))
+}
+
+fn make(edit averager: Averager<channels, capacity>, call: Call) {
+  match call {
+    :add(minute) => _ = averager.add(minute) catch _ { return }
+    :finish_if_over(now) => averager.finish_if_over(now)
+    :restart => averager.restart()
+    :confirm(hour) => averager.confirm_upload(hour)
+  }
 }
