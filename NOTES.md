@@ -22,4 +22,5 @@
 - The minimum of good minutes is from 1 to 60, since an hour of none has no average.
 - Corrected counts keep their fractions.
 - A minute with no counts is never capped, even with no flow.
+- A confirmation only counts if it's of the oldest waiting hour, with the same `serial`, time, settings, counts of minutes and totals. Any other does nothing, such as one of an early copy of the current hour.
 - After a restart, a clock hour may be reported again, under a new `serial`. Each report is judged by its own minutes, and they're never merged.

@@ -125,6 +125,27 @@ pub fn Hour.averages<n>(self) -> Counts<n>? {
   if @is_valid() { @totals / F64(@good_minutes) } else { none }
 }
 
+// Whether an upload of one hour says all that an upload of the other would.
+internal fn Hour.is_same_report<n>(self, other: Hour<n>) -> Bool {
+  claim if identical(self, other) { result }
+  claim if result {
+    @serial == other.serial
+      and @start() == other.start()
+      and @is_valid() == other.is_valid()
+      and (@reported_minutes, @good_minutes, @capped_minutes)
+        == (other.reported_minutes, other.good_minutes, other.capped_minutes)
+      and every channel in 0..n { @totals.channels[channel] == other.totals.channels[channel] }
+  }
+
+  @serial == other.serial
+    and @number == other.number
+    and @settings == other.settings
+    and @reported_minutes == other.reported_minutes
+    and @good_minutes == other.good_minutes
+    and @capped_minutes == other.capped_minutes
+    and @totals == other.totals
+}
+
 pub spec fn is_good<n>(minute: Minute<n>, settings: Settings) -> Bool {
   (minute.flags & settings.disqualifying_flags) == 0
 }

@@ -195,7 +195,8 @@ pub fn Averager.next_upload<n, capacity>(self) -> Hour<n>? {
 }
 
 // Forgets an hour that `next_upload` returned. It does nothing if that hour has been pushed out in
-// the meantime, so a slow upload can't take a later hour with it.
+// the meantime, so a slow upload can't take a later hour with it. Nor does an early copy of the
+// current hour, or another averager's hour, stand for the one that has its serial number.
 pub fn Averager.confirm_upload<n, capacity>(edit self, uploaded: Hour<n>) {
   claim never allocates
   claim never frees
@@ -203,13 +204,15 @@ pub fn Averager.confirm_upload<n, capacity>(edit self, uploaded: Hour<n>) {
   claim never panics
 
   claim identical(self, Averager { ..old self, finished: @finished })
-  claim if (old self).next_upload() is some(oldest) and oldest.serial == uploaded.serial {
+  claim if (old self).next_upload() is some(oldest) and oldest.is_same_report(uploaded) {
     @finished.is_after_removal(old @finished)
   } else {
     identical(@finished, old @finished)
   }
 
-  if @next_upload()?.serial == uploaded.serial { @finished.remove_oldest() }
+  if @next_upload() is some(oldest) and oldest.is_same_report(uploaded) {
+    @finished.remove_oldest()
+  }
 }
 
 // How many finished hours were pushed out by newer ones before their upload was confirmed.

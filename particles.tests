@@ -125,3 +125,33 @@ test "confirming one report of a clock hour leaves another report of it" {
   averager.confirm_upload(slow)
   expect averager.upload_all() == [(0, 2)]
 }
+
+test "confirming an early look at the current hour leaves the finished hour" {
+  var averager = Averager<2, 4>.new(settings)
+  add_at(edit averager, [57, 58])
+  so_far = averager.current else panic("an hour has begun")
+  add_at(edit averager, [59, 60])
+  averager.confirm_upload(so_far)
+  expect averager.upload_all() == [(0, 3)]
+}
+
+test "confirming another averager's hour leaves this one's" {
+  var averager = Averager<2, 4>.new(settings), other = Averager<2, 4>.new(settings)
+  add_at(edit averager, [0, 60])
+  _ = other.add(Minute { ..minute_at(time_at(0)), counts: [1000, 11] })
+  other.restart()
+  averager.confirm_upload(other.next_upload() else panic("the restart finished an hour"))
+  expect averager.upload_all() == [(0, 1)]
+}
+
+test "confirming a report twice leaves another that differs only in its serial number" {
+  var averager = Averager<2, 4>.new(settings)
+  for _ in 0..2 {
+    add_at(edit averager, [30])
+    averager.restart()
+  }
+
+  first = averager.next_upload() else panic("each restart finished an hour")
+  for _ in 0..2 { averager.confirm_upload(first) }
+  expect averager.next_upload()?.serial == 1
+}

@@ -25,7 +25,8 @@ pub fn call_everything(settings: Settings, minute: Minute<channels>, now: Moment
   averager.confirm_upload(hour)
 }
 
-// However slow an upload is, and whatever happens meanwhile, confirming it forgets no other hour.
+// However slow an upload is, and whatever happens meanwhile, confirming it forgets that hour if
+// it's next, and otherwise changes nothing.
 pub fn confirm_late(
   edit averager: Averager<channels, capacity>,
   meanwhile: [Call],
@@ -44,7 +45,13 @@ pub fn confirm_late(
 
   spec before = averager
   averager.confirm_upload(uploaded)
-  proof_only(identical(averager, before) or identical(before.next_upload(), some(uploaded)))
+  proof_only(
+    if identical(before.next_upload(), some(uploaded)) {
+      averager.hour_aged(averager.age_of(uploaded)) is none
+    } else {
+      identical(averager, before)
+    }
+  )
 }
 
 fn make(edit averager: Averager<channels, capacity>, call: Call) {
