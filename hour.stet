@@ -93,6 +93,9 @@ pub fn Hour.start<n>(self) -> Moment {
   claim terminates
   claim never panics
 
+  // An hour that begins before the earliest Moment, some 18,000 years ago, is given that one.
+  claim result.micros() == (@number * 3_600_000_000).clamp(-(1 << 59), 1 << 59)
+
   Moment.epoch() + 1h * @number
 }
 

@@ -99,6 +99,10 @@ pub fn Averager.add<n, capacity>(edit self, minute: Minute<n>) -> Outcome<n> fai
 
   claim fails == (old self).is_past(minute.start)
   claim if fails { identical(self, old self) }
+  claim if fails refusal {
+    refusal.behind == 1m * (@next_minute - minute_number(minute.start))
+  }
+
   claim @settings == old @settings
   claim if succeeds { @next_minute == minute_number(minute.start) + 1 }
   claim if succeeds { (result is :dropped) == not hour.is_good(minute, @settings) }

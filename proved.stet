@@ -62,3 +62,55 @@ fn make(edit averager: Averager<channels, capacity>, call: Call) {
     :confirm(hour) => averager.confirm_upload(hour)
   }
 }
+
+// Until it's confirmed, the next hour to upload stays as it is, or else a loss is reported.
+pub fn wait_to_upload(edit averager: Averager<channels, capacity>, calls: [Call]) {
+  proved require every call in calls { call is not :confirm(_) }
+
+  claim if (old averager).next_upload() is not none {
+    identical(averager.next_upload(), (old averager).next_upload())
+      or averager.lost_hours() > (old averager).lost_hours()
+  }
+
+  for call in calls {
+    invariant averager.lost_hours() >= (old averager).lost_hours()
+    invariant if (old averager).next_upload() is not none {
+      identical(averager.next_upload(), (old averager).next_upload())
+        or averager.lost_hours() > (old averager).lost_hours()
+    }
+
+    make(edit averager, call)
+  }
+}
+
+// Only a restart lets a minute in twice.
+pub fn add_again(
+  edit averager: Averager<channels, capacity>,
+  minute: Minute<channels>,
+  meanwhile: [Call],
+) -> Bool {
+  proved require every call in meanwhile { call is not :restart }
+
+  claim not result
+
+  _ = averager.add(minute) catch _ {}
+  for call in meanwhile {
+    invariant averager.is_past(minute.start)
+
+    make(edit averager, call)
+  }
+
+  _ = averager.add(minute) catch _ { return false }
+  true
+}
+
+// A minute is reported in the clock hour that has the middle of it.
+pub fn hour_of(edit averager: Averager<channels, capacity>, minute: Minute<channels>) -> Moment? {
+  claim if result is some(start) and start.micros() > -(1 << 59) {
+    start.micros() % 3_600_000_000 == 0
+      and 0 <= minute.start.micros() + 30_000_000 - start.micros() < 3_600_000_000
+  }
+
+  _ = averager.add(minute) catch _ { return none }
+  averager.current?.start()
+}
