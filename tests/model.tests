@@ -1,118 +1,249 @@
 // Compares the package with a plain model, which stores every minute and works each hour out anew.
-import particles { Averager, Beam, Hour, Minute, Settings }
+import particles { Averager, Beam, Hour, Minute, OutOfOrder, Outcome, Settings }
+import random
 
 const capacity = 2
-const beam = Beam { transit_ns: 6000, at_flow_ml_per_minute: 1000 }
+const usual_beam = Beam { transit_ns: 6000, at_flow_ml_per_minute: 1000 }
 
 // These are small, so that minutes often share an hour, and are often good.
 type Minutes = Int where -2 <= it <= 40
 type Flags = u32 where it < 8
 type Minimum = Int where 1 <= it <= 3
 
-type Step = add(Minutes, [u32; 2], Flags) | wait(Minutes) | upload | restart
+// How far a time is from the clock's whole minute. At 30s, the nearest minute changes.
+table Offset  | by: Duration {
+  exact       | 0s
+  just_before | -1us
+  early       | -30s
+  too_early   | -30s - 1us
+  late        | 30s - 1us
+  too_late    | 30s
+}
 
-// The times are whole minutes, and never before 1970.
+// With no flow given, it's the beam's own.
+data Reading { counts: [u32; 2], flow: u32?, flags: Flags }
+
+// `send` begins an upload, and `confirm` ends any that was ever begun, perhaps not for the first
+// time. `upload` does both at once.
+type Step =
+  | add(Minutes, Offset, Reading)
+  | wait(Minutes, Offset)
+  | upload
+  | send
+  | send_current
+  | confirm(u8)
+  | restart
+
+// A minute that was accepted. It has no `corrected` counts if it was dropped.
+data Entry { clock_minute: Moment, corrected: [F64; 2]?, is_capped: Bool, is_near_peak: Bool }
+
+data ModelHour { serial: u64, entries: List<Entry> }
+
 type Model {
-  current: List<Minute<2>> = [],
-  finished: List<List<Minute<2>>> = [],
-  earliest: Moment = Moment.epoch(),
+  settings: Settings,
+  current: ModelHour = ModelHour { serial: 0, entries: [] },
+  finished: List<ModelHour> = [],
+  earliest: Moment? = none,
   lost: u64 = 0,
 }
 
 fn Model.finish(edit self) {
-  if @current.is_empty() { return }
-  @finished.push(replace(edit @current, []))
+  if @current.entries.is_empty() { return }
+  @finished.push(@current)
+  @current = ModelHour { serial: @current.serial + 1, entries: [] }
   if @finished.size > capacity {
     _ = @finished.remove(0)
     @lost += 1
   }
 }
 
-fn Model.end_of_hour(self) -> Moment? { (try @current.first()).start.round_down(1h) + 1h }
+fn Model.end_of_hour(self) -> Moment? {
+  (try @current.entries.first()).clock_minute.round_down(1h) + 1h
+}
 
-// Returns whether the minute was accepted.
-fn Model.add(edit self, minute: Minute<2>) -> Bool {
-  if minute.start < @earliest { return false }
-  if @end_of_hour() is some(end) and minute.start >= end { @finish() }
-  @current.push(minute)
-  @earliest = minute.start + 1m
-  true
+fn Model.add(edit self, entry: Entry) {
+  if @end_of_hour() is some(end) and entry.clock_minute >= end { @finish() }
+  @current.entries.push(entry)
+  @earliest = entry.clock_minute + 1m
+}
+
+fn entry_for(minute: Minute<2>, settings: Settings) -> Entry {
+  before = minute.start.round_down(1m)
+  clock_minute = if minute.start - before < 30s { before } else { before + 1m }
+  if (minute.flags & settings.disqualifying_flags) != 0 {
+    return Entry { clock_minute, corrected: none, is_capped: false, is_near_peak: false }
+  }
+
+  // The time that the counted particles spent in the beam, in nanoseconds, is `busy / flow`.
+  raw = i128(minute.counts[0]) + minute.counts[1]
+  flow = i128(minute.flow_ml_per_minute)
+  busy = raw * settings.beam.transit_ns * settings.beam.at_flow_ml_per_minute
+  load = if busy == 0 { 0.0 } else { F64(busy) / F64(flow) / 60e9 }
+  factor = plain_factor(load)
+  Entry {
+    clock_minute,
+    corrected: [F64(minute.counts[0]) * factor, F64(minute.counts[1]) * factor],
+    // A minute divided by e is 22,072,766,470.28654 ns.
+    is_capped: busy * 100_000 > flow * 2_207_276_647_028_654,
+    is_near_peak: 0.367 < load < 0.369,
+  }
 }
 
 // Repeats the coincidence formula until it settles, or passes its largest solution.
-fn plain_factor(minute: Minute<2>) -> F64 {
-  load = (F64(minute.counts[0]) + F64(minute.counts[1])) * 6e-6 / 60.0
+fn plain_factor(load: F64) -> F64 {
   var factor = 1.0
-  for _ in 0..2000 { factor = min((load * factor).exp(), 1.0.exp()) }
+  for _ in 0..2000 {
+    next = min((load * factor).exp(), 1.0.exp())
+    if next == factor { break }
+    factor = next
+  }
+
   factor
 }
 
-fn matches(hour: Hour<2>, minutes: [Minute<2>], settings: Settings) -> Bool {
-  good = minutes.filter(minute => (minute.flags & settings.disqualifying_flags) == 0)
-  is_valid = good.size >= settings.min_good_minutes
-  for channel in 0..2 {
-    var total = 0.0
-    for minute in good { total += F64(minute.counts[channel]) * plain_factor(minute) }
-
-    // At the very peak, the plain factor settles only to a thousandth.
-    tolerance = total * if good.any(is_near_peak) { 2e-3 } else { 1e-12 }
-    if not hour.totals.channels[channel].is_near(total, tolerance) { return false }
-    if hour.averages() is some(averages)
-        and not averages.channels[channel].is_near(total / F64(good.size), tolerance) {
-      return false
-    }
-  }
-
-  hour.start() == minutes[0].start.round_down(1h)
-    and hour.reported_minutes == minutes.size
-    and hour.good_minutes == good.size
-    and hour.capped_minutes == good.count(minute => raw_total(minute) > 3_678_794)
-    and hour.is_valid() == is_valid
-    and (hour.averages() is not none) == is_valid
+// At the very peak, the plain factor settles only to a thousandth.
+fn is_close(actual: F64, expected: F64, is_near_peak: Bool) -> Bool {
+  actual.is_near(expected, expected * if is_near_peak { 2e-3 } else { 1e-12 })
 }
 
-fn raw_total(minute: Minute<2>) -> Int { Int(minute.counts[0]) + minute.counts[1] }
+fn expect_outcome(outcome: Outcome<2>, entry: Entry) {
+  expect (outcome is :dropped) == (entry.corrected is none)
+  expect (outcome is :capped(_)) == entry.is_capped
+  if outcome is :good(counts) | :capped(counts) and entry.corrected is some(expected) {
+    for channel in 0..2 {
+      expect is_close(counts.channels[channel], expected[channel], entry.is_near_peak)
+    }
+  }
+}
 
-fn is_near_peak(minute: Minute<2>) -> Bool { 3_670_000 < raw_total(minute) < 3_690_000 }
+fn expect_hour(hour: Hour<2>, expected: ModelHour, settings: Settings) {
+  good = expected.entries.filter_map(entry => entry.corrected)
+  is_valid = good.size >= settings.min_good_minutes
+  expect hour.serial == expected.serial and hour.settings == settings
+  expect hour.start() == expected.entries[0].clock_minute.round_down(1h)
+  expect hour.reported_minutes == expected.entries.size and hour.good_minutes == good.size
+  expect hour.capped_minutes == expected.entries.count(entry => entry.is_capped)
+  expect hour.is_valid() == is_valid and (hour.averages() is not none) == is_valid
 
-test "it behaves like the model" (steps: List<Step>, disqualifying_flags: Flags, minimum: Minimum) {
-  settings = Settings { beam, disqualifying_flags, min_good_minutes: minimum }
-  var averager = Averager<2, capacity>.new(settings), model = Model {}
-  var now = Moment.from_seconds(1_800_000_000)
+  is_near_peak = expected.entries.any(entry => entry.is_near_peak)
+  for channel in 0..2 {
+    total = good.sum(counts => counts[channel])
+    expect is_close(hour.totals.channels[channel], total, is_near_peak)
+    if hour.averages() is some(averages) {
+      expect is_close(averages.channels[channel], total / F64(good.size), is_near_peak)
+    }
+  }
+}
+
+// It's given a copy of the averager, and empties that to see every waiting hour.
+fn expect_state(take averager: Averager<2, capacity>, model: Model) {
+  expect averager.lost_hours() == model.lost
+  expect (averager.current is none) == model.current.entries.is_empty()
+  if averager.current is some(hour) { expect_hour(hour, model.current, model.settings) }
+  for expected in model.finished {
+    hour = averager.next_upload() else panic("hour {expected.serial} is missing")
+    expect_hour(hour, expected, model.settings)
+    averager.confirm_upload(hour)
+  }
+
+  expect averager.next_upload() is none
+}
+
+fn compare_with_model(settings: Settings, start: Moment, steps: [Step]) {
+  var averager = Averager<2, capacity>.new(settings), model = Model { settings }
+  var now = start, sent = List<(Hour<2>, ModelHour)>()
   for step in steps {
     match step {
-      :add(minutes, counts, flags) => {
+      :add(minutes, offset, reading) => {
         now += 1m * minutes
-        minute = Minute { start: now, counts, flow_ml_per_minute: 1000, flags }
-        if model.add(minute) {
-          expect (averager.add(minute) is :dropped) == ((flags & disqualifying_flags) != 0)
+        minute = Minute {
+          start: now + offset.by,
+          counts: reading.counts,
+          flow_ml_per_minute: reading.flow else settings.beam.at_flow_ml_per_minute,
+          flags: reading.flags,
+        }
+
+        entry = entry_for(minute, settings)
+        if model.earliest is some(earliest) and entry.clock_minute < earliest {
+          expected = earliest - entry.clock_minute
+          expect averager.add(minute) fails OutOfOrder { behind } and behind == expected
         } else {
-          expect averager.add(minute) fails particles.OutOfOrder { .. }
+          expect_outcome(averager.add(minute), entry)
+          model.add(entry)
         }
       }
-      :wait(minutes) => {
+      :wait(minutes, offset) => {
         now += 1m * minutes
-        averager.finish_if_over(now)
-        if model.end_of_hour() is some(end) and now > end {
+        averager.finish_if_over(now + offset.by)
+        if model.end_of_hour() is some(end) and now + offset.by >= end + 1m {
           model.finish()
           model.earliest = end
         }
       }
       :upload => if averager.next_upload() is some(hour) {
         averager.confirm_upload(hour)
-        _ = model.finished.remove(0)
+        sent.push((hour, model.finished.remove(0)))
+      }
+      :send => if averager.next_upload() is some(hour) { sent.push((hour, model.finished[0])) }
+      :send_current => if averager.current is some(hour) { sent.push((hour, model.current)) }
+      :confirm(choice) => if not sent.is_empty() {
+        (hour, expected) = sent[sent.size - 1 - Int(choice) % sent.size]
+        averager.confirm_upload(hour)
+        if model.finished.first() == expected { _ = model.finished.remove(0) }
       }
       :restart => {
         averager.restart()
         model.finish()
-        model.earliest = Moment.epoch()
+        model.earliest = none
       }
     }
 
-    expect averager.lost_hours() == model.lost
-    expect (averager.current is none) == model.current.is_empty()
-    expect (averager.next_upload() is none) == model.finished.is_empty()
-    if averager.current is some(hour) { expect matches(hour, model.current, settings) }
-    if averager.next_upload() is some(hour) { expect matches(hour, model.finished[0], settings) }
+    expect_state(averager, model)
   }
+}
+
+// Each is a whole minute. A run from `into_1970` soon crosses the start of that year.
+table Era   | seconds: Int {
+  today     | 1_800_000_000
+  into_1970 | -1800
+  long_ago  | -500_000_000_040
+  far_off   | 500_000_000_040
+}
+
+test "it behaves like the model" (
+  steps: List<Step>,
+  era: Era,
+  beam: Beam?,
+  disqualifying_flags: Flags,
+  minimum: Minimum,
+) {
+  settings = Settings { beam: beam else usual_beam, disqualifying_flags, min_good_minutes: minimum }
+  compare_with_model(settings, Moment.from_seconds(era.seconds), steps)
+}
+
+// Generated steps seldom fill an hour, or have counts that need a middling correction.
+test "a day at a station is like the model's" {
+  era = each(Era.all)
+  minimum = each(45, 60)
+  var rng = random.new(u64(10 * minimum + Int(era))), steps = List<Step>()
+  for number in 0..24 * 60 {
+    // One hour in three has no faults, and the uplink is down for a third of the day.
+    is_rough = number / 60 % 3 != 0
+    is_uplink_up = number < 16 * 60
+    steps.push(:add(1, Offset.all[rng.below(if is_rough { 6 } else { 3 })], Reading {
+      counts: [u32(rng.below(4_000_000)), u32(rng.below(100))],
+      flow: u32(rng.between(700, 1300)),
+      flags: if is_rough and rng.chance(0.1) { u32(rng.below(8)) } else { 0 },
+    }))
+
+    if rng.chance(0.1) { steps.push(:wait(0, :exact)) }
+    if is_uplink_up and rng.chance(0.03) {
+      steps.push(if rng.chance(0.9) { :send } else { :send_current })
+    }
+
+    if is_uplink_up and rng.chance(0.03) { steps.push(:confirm(u8(rng.below(2)))) }
+  }
+
+  settings = Settings { beam: usual_beam, disqualifying_flags: 0b011, min_good_minutes: minimum }
+  compare_with_model(settings, Moment.from_seconds(era.seconds).round_down(1h) - 1m, steps)
 }
