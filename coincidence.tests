@@ -93,3 +93,13 @@ test "the correction recovers the particles that a simulated counter missed" {
 
   expect (corrected / F64(arrived) - 1.0).abs() < 0.002
 }
+
+test "each of 32 channels adds to the load, and gets the same factor" {
+  busy = each(0..32)
+  var raw: [u32; 32] = [1; 32]
+  raw[busy] = 1_000_000 - 31
+  corrected = beam.correct(raw, 1000).counts.channels
+  for channel in 0..32 {
+    expect (corrected[channel] / F64(raw[channel])).is_near(1.118325591589630, 1e-14)
+  }
+}

@@ -248,7 +248,10 @@ pub spec fn Averager.is_past<n, capacity>(self, start: Moment) -> Bool {
 // has used up its serial number.
 pub spec fn Averager.has_kept_hour_of<n, capacity>(self, before: Averager<n, capacity>) -> Bool {
   if before.current is some(open) {
-    @finished.is_after_push(before.finished, open) and @next_serial == before.next_serial +% 1
+    @finished.is_after_push(before.finished, open)
+      and @lost_hours()
+        == before.lost_hours() + if before.finished.size == capacity { 1 } else { 0 }
+      and @next_serial == before.next_serial +% 1
   } else {
     identical(@finished, before.finished) and @next_serial == before.next_serial
   }

@@ -155,3 +155,6 @@ test "confirming a report twice leaves another that differs only in its serial n
   for _ in 0..2 { averager.confirm_upload(first) }
   expect averager.next_upload()?.serial == 1
 }
+
+expect "{OutOfOrder { behind: 3m }}"
+  == "the minute is out of order, and is 180s behind the next one due"
