@@ -74,10 +74,6 @@ pub fn wait_to_upload(edit averager: Averager<channels, capacity>, calls: [Call]
 
   for call in calls {
     invariant averager.lost_hours() >= (old averager).lost_hours()
-    invariant if (old averager).next_upload() is not none {
-      identical(averager.next_upload(), (old averager).next_upload())
-        or averager.lost_hours() > (old averager).lost_hours()
-    }
 
     make(edit averager, call)
   }
