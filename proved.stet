@@ -1,27 +1,38 @@
-// This file is only here for its proofs, and the package's users can't import it.
-//
-// The package is generic, so its claims are only checked for the sizes that something calls it
-// with. These are the sizes that README.md gives its times for.
+// This file is only here for its proofs, and the package's users can't import it. A rule about
+// several calls is a function that makes them.
 import ./particles { Averager, Counts, Hour, Minute, Settings }
 
+// These are the sizes that README.md gives its times for.
 const channels = 32
 const capacity = 168
 
 pub type Call = add(Minute<channels>) | finish_if_over(Moment) | restart | confirm(Hour<channels>)
 
-// The checks for allocating and freeing only look at code that's called, so this calls it all.
-pub fn call_everything(settings: Settings, minute: Minute<channels>, now: Moment) {
+// The package is generic, so a claim is only checked for the sizes that its function is called
+// with.
+pub fn call_at_each_size(settings: Settings, now: Moment) {
   claim never allocates
   claim never frees
 
-  var averager = Averager<channels, capacity>.new(settings)
-  _ = averager.add(minute) catch _ {}
+  call_everything<1, 1>(settings, now)
+  call_everything<3, 5>(settings, now)
+  call_everything<16, 13>(settings, now)
+  call_everything<channels, capacity>(settings, now)
+}
+
+fn call_everything<n, room>(settings: Settings, now: Moment) {
+  require room > 0
+
+  claim terminates
+
+  var averager = Averager<n, room>.new(settings)
+  _ = averager.add(Minute { start: now, counts: [1; n], flow_ml_per_minute: 1 }) catch _ {}
   averager.finish_if_over(now)
   averager.restart()
   _ = averager.lost_hours()
   hour = averager.next_upload() else return
   _ = (hour.start(), hour.is_valid(), hour.averages())
-  _ = (hour.totals + Counts<channels>.zero()) * 0.5
+  _ = (hour.totals + Counts<n>.zero()) * 0.5
   averager.confirm_upload(hour)
 }
 
