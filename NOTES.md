@@ -5,6 +5,7 @@
 - **Which coincidence model is meant?** We use the Poisson one, in which a particle is counted only if the beam was empty when it arrived. The simpler dead-time formula agrees within 1% for losses of up to 10%, and corrects less above that.
 - **Are an hour's totals of raw counts, or of corrected ones?** We add up the corrected ones.
 - **Should an hour with no minutes at all be reported as invalid?** We don't report it. Otherwise a clock that's set from 1970 to today would stall the sampling loop, and flood the station with empty hours.
+- **Does rule 6 have to hold across a restart?** `restart()` accepts any time next, since after the clock is set back a new minute can't be told from a repeat. So a counter that sends old minutes again after a restart has them counted in two reports of that hour, though never twice in one.
 
 ## Rules that must always hold
 1. An hour is valid exactly when its good minutes reach the configured minimum, and an invalid hour has no averages.

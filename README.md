@@ -37,12 +37,12 @@ That prints `2027-01-07T06:00:00.000Z: 24060.0, with 0 minutes capped`. demo/mai
 |-|-|
 | `add(minute)` | Returns `:good` or `:capped` with the corrected counts, or `:dropped`. The first minute of a later hour finishes the current one. A repeated or earlier minute fails with `OutOfOrder`. |
 | `next_upload()` | Returns the oldest finished hour, valid or not. |
-| `confirm_upload(hour)` | Forgets that hour. Call it once the upload has succeeded. |
+| `confirm_upload(hour)` | Forgets that hour, if it's still the oldest. Call it once the upload has succeeded. |
 | `lost_hours()` | Counts the hours that were pushed out, oldest first, because too many were waiting. |
 | `finish_if_over(now)` | Finishes the current hour if it ended at least a minute ago. Call it on a timer, in case the counter goes silent. |
 | `restart()` | Finishes the current hour as it stands, and accepts any time next. Call it before a shutdown, or when the clock is set back. |
 
-An `Hour` has `start()`, `is_valid()`, `averages()`, `totals`, `good_minutes`, `capped_minutes` and `reported_minutes`. Averages are corrected counts per good minute, and an invalid hour has none. Totals and averages are `Counts`, which can be added and scaled channel by channel. The hour that's being filled is `averager.current`.
+An `Hour` has `start()`, `is_valid()`, `averages()`, `serial`, `totals`, `good_minutes`, `capped_minutes` and `reported_minutes`. Averages are corrected counts per good minute, and an invalid hour has none. Totals and averages are `Counts`, which can be added and scaled channel by channel. The hour that's being filled is `averager.current`.
 
 The averager is a plain value with no lock, and it saves nothing. If another task does the uploading, hand it the `Hour`, and confirm it from the sampling loop.
 
@@ -55,16 +55,37 @@ Raw counts peak at a factor of e, about 2.72. A minute beyond that peak, or with
 With 32 channels, bench/main.stet measured about 0.2 µs to add a minute, and 0.6 µs close to the peak, on an x86-64 server. The correction takes at most 32 steps.
 
 ## What's proved
+**Hours and counts**
 - An hour is valid exactly when the minutes in it that have no disqualifying bit reach the minimum. Only a valid hour has averages, and they're its totals divided by its good minutes.
-- Each channel's total is the sum of the good minutes' corrected counts, added in order as 64-bit floats. It's never negative, infinite or NaN.
+- Each channel's total is the sum of the good minutes' corrected counts, added in order as 64-bit floats. Those are the very counts that `add` returned. A total is never negative, infinite or NaN.
+- `capped_minutes` is the number of the hour's minutes for which `add` returned `:capped`.
 - A corrected count is never below its raw count, or above 2.72 times it.
-- Adding a minute never allocates or frees memory, and always ends. Its only panic is the check that the count of lost hours fits in 64 bits.
-- A minute is refused exactly when the averager is past it, and that changes nothing. Any other goes into its own clock hour, and no hour has the same minute twice.
-- Finished hours wait in order and unchanged. The oldest leaves only when an hour with its serial number is confirmed, or when it's pushed out and counted as lost.
 
-The proofs are checked for 1, 3 and 16 channels, each with one or two capacities. The code is the same for other sizes.
+**Time**
+- A minute is refused exactly when the averager is past it. That changes nothing, and `behind` says how far past it is.
+- Any other minute goes into the clock hour that has the middle of it, and `start()` is when that hour begins. The one exception is the hour of the earliest `Moment`, some 18,000 years ago, whose start is given as that moment.
+- No hour has the same minute twice. Once a minute is added, it's refused from then on, unless you call `restart()`. After that, a minute that's sent again is counted in a second report.
+
+**Uploads**
+- Finished hours wait in order and unchanged. The oldest leaves only when it's confirmed, or when there's no room for a new one, and then `lost_hours()` goes up by one.
+- Hours are numbered in turn, so no two that an averager holds have the same `serial`. The numbers would only start over after 2^64 hours.
+- Whatever calls come between `next_upload` and `confirm_upload`, the confirmation forgets that very hour if it's still the oldest, and otherwise changes nothing.
+- Any other confirmation does nothing either, unless it has the oldest hour's serial number, start, validity, counts of minutes and totals.
+
+**The sampling loop**
+- `Averager.new`, every call in the table, an hour's `start()`, `is_valid()` and `averages()`, and `Beam.correct` always end, and never allocate or free memory. Putting a refusal into words does allocate, as the example's log line does.
+- `add` takes at most 40 steps, plus 4 for each channel, whatever the counts, the time or the backlog. A step is about one pass of a loop, by Stet's own model, so this isn't a limit in seconds.
+- None of those calls panics, apart from the two checks below.
+
+### Where the proofs stop
+The package is generic, and the proofs are checked for 1, 3, 16 and 32 channels, each with one or two capacities. The rules about several calls, which are in proved.stet, are checked for 32 channels and 168 hours. The code is the same for other sizes. To have your own build checked for using the heap, put `claim never allocates` and `claim never frees` on your function that calls the package.
+
+The proofs rely on the claims of Stet's standard library, and on memory not running out. Nothing is proved about the demo or the benchmark.
+
+## What's checked at run time
+- `Averager.new` panics if the capacity is 0. A `Beam` can't have a 0 in it, and the minimum has to be from 1 to 60.
+- `add`, `finish_if_over` and `restart` panic if the count of lost hours would reach 2^64. That's the one call of `panic` that `stet add` reports. The package has no unproved guards.
 
 ## What's only tested
-- That the correction is the right size, and which minutes are capped. It's compared with bisection, and with a simulated counter, but not with a real instrument.
-- That each hour gets a new serial number, and that `start()` gives the right time.
-- Mixed sequences of all the calls, against a plain model that stores every minute.
+- That the correction is the right size and the same for each channel, and which minutes are capped. It's compared with bisection, and with a simulated counter, but not with a real instrument.
+- Mixed sequences of all the calls, against a plain model that stores every minute. They have times off the minute and before 1970, any beam and flow, and confirmations that come late, twice or for an unfinished hour.
