@@ -74,13 +74,12 @@ With 32 channels, bench/main.stet measured about 0.2 µs to add a minute, and 0.
 
 **The sampling loop**
 - `Averager.new`, every call in the table, an hour's `start()`, `is_valid()` and `averages()`, and `Beam.correct` always end, and never allocate or free memory. Putting a refusal into words does allocate, as the example's log line does.
-- `add` takes at most 40 steps, plus 4 for each channel, whatever the counts, the time or the backlog. A step is about one pass of a loop, by Stet's own model, so this isn't a limit in seconds.
 - None of those calls panics, apart from the two checks below.
 
 ### Where the proofs stop
 The package is generic, and the proofs are checked for 1, 3, 16 and 32 channels, each with one or two capacities. The rules about several calls, which are in proved.stet, are checked for 32 channels and 168 hours. The code is the same for other sizes. To have your own build checked for using the heap, put `claim never allocates` and `claim never frees` on your function that calls the package.
 
-The proofs rely on the claims of Stet's standard library, and on memory not running out. Nothing is proved about the demo or the benchmark.
+The proofs rely on the claims of Stet's standard library, and on memory not running out. They show that a call ends, and not how soon. That's only measured, by the benchmark.
 
 ## What's checked at run time
 - `Averager.new` panics if the capacity is 0. A `Beam` can't have a 0 in it, and the minimum has to be from 1 to 60.

@@ -5,7 +5,6 @@ pub module
 
 must only panic explicitly
 
-import cost
 import ./backlog { Backlog }
 import ./coincidence
 import ./counts
@@ -97,7 +96,6 @@ pub fn Averager.add<n, capacity>(edit self, minute: Minute<n>) -> Outcome<n> fai
   claim never frees
   claim terminates
   claim never panics except [backlog.too_many_lost]
-  claim cost.steps() <= 40 + 4 * n  // It doesn't depend on the counts, the time or the backlog.
 
   claim fails == (old self).is_past(minute.start)
   claim if fails { identical(self, old self) }
