@@ -61,6 +61,22 @@ test "a counter that starts a little before or after each minute loses none" {
   expect averager.upload_all() == [(0, 60)]
 }
 
+test "a counter that starts a little before or after each half minute loses none" {
+  var averager = Averager<2, 4>.new(settings)
+  for number in 0..=60 {
+    start = time_at(number) - 30s + if number % 2 == 0 { 20ms } else { -20ms }
+    _ = averager.add(minute_at(start))
+  }
+
+  expect averager.upload_all() == [(0, 60)]
+}
+
+test "a repeat is refused even if it's stamped just the other side of the half minute" {
+  var averager = Averager<2, 4>.new(settings)
+  _ = averager.add(minute_at(time_at(0) + 30s - 20ms))
+  expect averager.add(minute_at(time_at(0) + 30s + 20ms)) fails OutOfOrder { behind: 1m }
+}
+
 test "hours before 1970 are split like any others" {
   var averager = Averager<2, 4>.new(settings)
   add_at(edit averager, [-61, -60, -1, 0])
