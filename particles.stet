@@ -61,6 +61,16 @@ pub type Averager<n, capacity> {
     }
   }
 
+  // An hour can't reach its minimum on minutes that overlap, since any run of them takes nearly as
+  // long as that many minutes should.
+  claim if @current is some(open) {
+    every at, minute in open.history {
+      every earlier in 0..at {
+        minute.start - open.history[earlier].start >= 59s * (at - earlier) - 29s
+      }
+    }
+  }
+
   // The serial numbers run on from the oldest waiting hour to the current one, so no two of those
   // hours have the same one.
   claim if @current is some(open) { open.serial == @next_serial }

@@ -90,24 +90,53 @@ pub fn wait_to_upload(edit averager: Averager<channels, capacity>, calls: [Call]
   }
 }
 
-// Only a restart lets a minute in twice.
+// Only a restart lets a minute in twice, even if its time is up to half a minute later when it's
+// sent again.
 pub fn add_again(
   edit averager: Averager<channels, capacity>,
   minute: Minute<channels>,
   meanwhile: [Call],
+  again: Minute<channels>,
 ) -> Bool {
   proved require every call in meanwhile { call is not :restart }
+  proved require again.start - minute.start < 30s
 
   claim not result
 
-  _ = averager.add(minute) catch _ {}
+  _ = averager.add(minute) catch _ {
+    // It wasn't counted, so a later one is no repeat.
+    if again.start > minute.start { return false }
+  }
+
   for call in meanwhile {
-    invariant averager.is_past(minute.start)
+    invariant averager.is_past(again.start)
 
     make(edit averager, call)
   }
 
-  _ = averager.add(minute) catch _ { return false }
+  _ = averager.add(again) catch _ { return false }
+  true
+}
+
+// A minute that was due to start at `tick`, and that the station got at `arrival`.
+pub data Sample { tick: Moment, minute: Minute<channels>, arrival: Moment }
+
+// A working counter never has a minute refused, whichever second its minutes start on. Its clock
+// may be slow, or up to a second a minute fast, and its starts may wander by 29 seconds.
+pub fn follow_counter(settings: Settings, samples: [Sample]) -> Bool {
+  proved require every at in 1..samples.size { samples[at].tick - samples[at - 1].tick >= 59s }
+  proved require every sample in samples {
+    0s <= sample.minute.start - sample.tick <= 29s and sample.arrival - sample.minute.start <= 90s
+  }
+
+  claim result
+
+  var averager = Averager<channels, capacity>.new(settings)
+  for sample in samples {
+    averager.finish_if_over(sample.arrival)
+    _ = averager.add(sample.minute) catch _ { return false }
+  }
+
   true
 }
 
