@@ -18,7 +18,8 @@
 
 ## Other rules
 - Hours are clock hours in UTC.
-- A minute belongs to the clock minute that's nearest to its start, and a tie goes to the later one. So one that starts at 10:59:45 is the first of 11:00's.
+- A minute belongs to the hour that has its middle, so one that starts at 10:59:30 is the first of 11:00's.
+- The next minute is due a minute after the last one started, but at least 59 seconds after that one was due, so that overlaps can't add up. Nor is it due before the end of an hour that `finish_if_over` has finished.
 - A dropped minute still takes its place in time, so a second report of it is refused.
 - The minimum of good minutes is from 1 to 60, since an hour of none has no average.
 - Corrected counts keep their fractions.

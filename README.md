@@ -35,14 +35,14 @@ That prints `2027-01-07T06:00:00.000Z: 24060.0, with 0 minutes capped`. demo/mai
 ## Calls
 | Call | What it does |
 |-|-|
-| `add(minute)` | Returns `:good` or `:capped` with the corrected counts, or `:dropped`. The first minute of a later hour finishes the current one. A repeated or earlier minute fails with `OutOfOrder`. |
+| `add(minute)` | Returns `:good` or `:capped` with the corrected counts, or `:dropped`. The first minute of a later hour finishes the current one. A minute may start on any second. One that's repeated, or starts over 30 seconds before it's due, fails with `OutOfOrder`. |
 | `next_upload()` | Returns the oldest finished hour, valid or not. |
 | `confirm_upload(hour)` | Forgets that hour, if it's still the oldest. Call it once the upload has succeeded. |
 | `lost_hours()` | Counts the hours that were pushed out, oldest first, because too many were waiting. |
 | `finish_if_over(now)` | Finishes the current hour if it ended at least a minute ago. Call it on a timer, in case the counter goes silent. |
 | `restart()` | Finishes the current hour as it stands, and accepts any time next. Call it before a shutdown, or when the clock is set back. |
 
-An `Hour` has `start()`, `is_valid()`, `averages()`, `serial`, `totals`, `good_minutes`, `capped_minutes` and `reported_minutes`. Averages are corrected counts per good minute, and an invalid hour has none. Totals and averages are `Counts`, which can be added and scaled channel by channel. The hour that's being filled is `averager.current`.
+An `Hour` has `start()`, `is_valid()`, `averages()`, `serial`, `totals`, `good_minutes`, `capped_minutes` and `reported_minutes`. Averages are corrected counts per good minute, and an invalid hour has none. Totals and averages are `Counts`, which can be added and scaled channel by channel. A counter that drifts against the clock can give an hour 59 or 61 minutes. The hour that's being filled is `averager.current`.
 
 The averager is a plain value with no lock, and it saves nothing. If another task does the uploading, hand it the `Hour`, and confirm it from the sampling loop.
 
@@ -62,9 +62,11 @@ With 32 channels, bench/main.stet measured about 0.2 µs to add a minute, and 0.
 - A corrected count is never below its raw count, or above 2.72 times it.
 
 **Time**
-- A minute is refused exactly when the averager is past it. That changes nothing, and `behind` says how far past it is.
+- A minute is refused exactly when it starts over 30 seconds before the next one is due (NOTES.md says when that is). That changes nothing, and `behind` says how long before, to the nearest minute.
+- A working counter never has a minute refused, whichever second its minutes start on. Its clock may be slow, or up to a second a minute fast, and its starts may wander by 29 seconds. That holds with `finish_if_over` on a timer too, if each minute arrives within 30 seconds of its end.
 - Any other minute goes into the clock hour that has the middle of it, and `start()` is when that hour begins. The one exception is the hour of the earliest `Moment`, some 18,000 years ago, whose start is given as that moment.
-- No hour has the same minute twice. Once a minute is added, it's refused from then on, unless you call `restart()`. After that, a minute that's sent again is counted in a second report.
+- No hour has the same minute twice, or reaches its minimum on minutes that mostly overlap. Each starts at least 59 seconds a minute after any earlier one, less 29 seconds in all, and an hour has at most 62.
+- Once a minute is added, it's refused from then on, as is any that starts less than 30 seconds after it, unless you call `restart()`. After that, a minute that's sent again is counted in a second report.
 
 **Uploads**
 - Finished hours wait in order and unchanged. The oldest leaves only when it's confirmed, or when there's no room for a new one, and then `lost_hours()` goes up by one.

@@ -5,6 +5,10 @@ import ./counts { Counts }
 
 pub type MinGoodMinutes = Int where 1 <= it <= 60
 
+// A counter's minutes needn't line up with the clock's, so an hour can have the middles of a few
+// more than 60.
+const max_minutes = 62
+
 pub data Settings {
   beam: Beam,
   // A minute that has any of these bits in its flags is dropped.
@@ -32,7 +36,7 @@ pub type Hour<n> {
   // The sum of the good minutes' corrected counts.
   pub readonly totals: Counts<n>,
   pub readonly history: ProofOnly<List<Minute<n>>>,
-} where 0 <= capped_minutes <= good_minutes <= reported_minutes <= 60
+} where 0 <= capped_minutes <= good_minutes <= reported_minutes <= max_minutes
   claim @reported_minutes == @history.size
   claim @good_minutes == @history.count(minute => is_good(minute, @settings))
   claim @capped_minutes == @history.count(minute => is_capped(minute, @settings))
@@ -62,8 +66,8 @@ internal fn Hour.new<n>(number: Int, settings: Settings, serial: u64 = 0) -> Hou
 }
 
 internal fn Hour.add<n>(edit self, minute: Minute<n>) -> Outcome<n> {
-  require @reported_minutes < 60
-  proved require @reported_minutes < 60
+  require @reported_minutes < max_minutes
+  proved require @reported_minutes < max_minutes
 
   claim @history == old @history + [minute]
   claim @number == old @number and @settings == old @settings and @serial == old @serial

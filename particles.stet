@@ -26,7 +26,8 @@ pub const laser_fault: u32 = 1
 pub const flow_fault: u32 = 2
 pub const saturation: u32 = 4
 
-// A minute was refused, since the averager is already past it. A repeat is `behind` by one minute.
+// A minute was refused, since it started over half a minute before the next one was due. `behind`
+// says how long before, to the nearest minute, so for a repeat it's one minute.
 pub data OutOfOrder { behind: Duration }
 
 OutOfOrder is Shown {
@@ -42,22 +43,28 @@ pub type Averager<n, capacity> {
   // The hour that's being filled.
   pub readonly current: Hour<n>?,
   finished: Backlog<Hour<n>, capacity>,
-  // The number of the first clock minute that can still be added.
-  next_minute: Int,
+  // When the next minute should start, going by those so far. It's in microseconds from 1970, since
+  // it can be beyond the last Moment.
+  next_start: Int,
+  // The end of the last hour that `finish_if_over` finished, in the same units.
+  closed_until: Int,
   next_serial: u64 = 0,
 }
-  claim no_minute_yet <= @next_minute <= -no_minute_yet
+  claim long_ago <= @next_start <= -long_ago and long_ago <= @closed_until <= -long_ago
   claim if @current is some(open) {
     open.settings == @settings
-      and 1 <= open.reported_minutes <= @next_minute - 60 * open.number <= 60
+      and open.reported_minutes >= 1
+      and 60 * open.number * minute_micros + 59_000_000 * open.reported_minutes - 29_000_000
+        <= @next_start
+      and @closed_until < 60 * (open.number + 1) * minute_micros
   }
 
-  // The hour has only its own minutes, and none of them twice.
+  // The hour has only its own minutes, and it's too late to add any of them again.
   claim if @current is some(open) {
     every at, minute in open.history {
-      60 * open.number <= minute_number(minute.start) < @next_minute and every earlier in 0..at {
-        minute_number(open.history[earlier].start) < minute_number(minute.start)
-      }
+      minute_number(minute.start).floor_div(60) == open.number
+        and minute.start.micros() + 60_000_000 + 59_000_000 * (open.history.size - 1 - at)
+          <= @next_start
     }
   }
 
@@ -78,10 +85,13 @@ pub type Averager<n, capacity> {
     @finished.get(at) is some(waiting) and @age_of(waiting) == @finished.size - at
   }
 
-// This is before the number of any minute that a Moment can be in.
-const no_minute_yet = -(1 << 40)
+// In microseconds from 1970, this is far earlier than any Moment.
+const long_ago = -(1 << 60)
 
 const minute_micros = 60_000_000
+
+// A counter's clock may run fast, but its minutes can't keep coming any sooner than this.
+const shortest_minute_micros = 59_000_000
 
 pub fn Averager.new<n, capacity>(settings: Settings) -> Averager<n, capacity> {
   require capacity > 0
@@ -95,10 +105,18 @@ pub fn Averager.new<n, capacity>(settings: Settings) -> Averager<n, capacity> {
   claim result.next_serial == 0 and result.lost_hours() == 0
   claim every start: Moment { not result.is_past(start) }
 
-  Averager { settings, current: none, finished: Backlog.new(), next_minute: no_minute_yet }
+  Averager {
+    settings,
+    current: none,
+    finished: Backlog.new(),
+    next_start: long_ago,
+    closed_until: long_ago,
+  }
 }
 
-// Adds a minute to its hour. If that's a new hour, the one before it is finished first.
+// Adds a minute to the hour that has its middle. If that's a new hour, the one before it is
+// finished first. A repeat is told by its distance from the minutes so far, and not by the clock,
+// since a counter's minutes may start on any second.
 pub fn Averager.add<n, capacity>(edit self, minute: Minute<n>) -> Outcome<n> fails OutOfOrder {
   spec hour_number = minute_number(minute.start).floor_div(60)
 
@@ -110,11 +128,15 @@ pub fn Averager.add<n, capacity>(edit self, minute: Minute<n>) -> Outcome<n> fai
   claim fails == (old self).is_past(minute.start)
   claim if fails { identical(self, old self) }
   claim if fails refusal {
-    refusal.behind == 1m * (@next_minute - minute_number(minute.start))
+    refusal.behind == 1m * (@due() - minute.start.micros() - 30_000_000).ceil_div(60_000_000)
   }
 
   claim @settings == old @settings
-  claim if succeeds { @next_minute == minute_number(minute.start) + 1 }
+  claim @closed_until == old @closed_until
+  claim if succeeds {
+    @next_start == max(minute.start.micros() + 60_000_000, old @next_start + 59_000_000)
+  }
+
   claim if succeeds { (result is :dropped) == not hour.is_good(minute, @settings) }
   claim if succeeds { (result is :capped(_)) == hour.is_capped(minute, @settings) }
   claim if succeeds and result is :good(corrected) | :capped(corrected) {
@@ -138,15 +160,16 @@ pub fn Averager.add<n, capacity>(edit self, minute: Minute<n>) -> Outcome<n> fai
       }
   }
 
-  number = minute_number(minute.start)
-  if number < @next_minute { fail OutOfOrder { behind: 1m * (@next_minute - number) } }
+  start = minute.start.micros()
+  minutes_late = nearest_minutes(start - max(@next_start, @closed_until))
+  if minutes_late < 0 { fail OutOfOrder { behind: 1m * -minutes_late } }
 
-  this_hour = number.floor_div(60)
+  this_hour = minute_number(minute.start).floor_div(60)
   if @current?.number != this_hour { @finish_hour() }
   var open = @current else Hour<n>.new(this_hour, @settings, @next_serial)
   outcome = open.add(minute)
   @current = open
-  @next_minute = number + 1
+  @next_start = max(start + minute_micros, @next_start + shortest_minute_micros)
   outcome
 }
 
@@ -159,17 +182,19 @@ pub fn Averager.finish_if_over<n, capacity>(edit self, now: Moment) {
   claim terminates
   claim never panics except [backlog.too_many_lost]
 
-  claim @settings == old @settings
+  claim @settings == old @settings and @next_start == old @next_start
   claim if old @current is some(open) and now.micros() >= (60 * open.number + 61) * minute_micros {
-    @current is none and @has_kept_hour_of(old self) and @next_minute == 60 * (open.number + 1)
+    @current is none
+      and @has_kept_hour_of(old self)
+      and @closed_until == 60 * (open.number + 1) * minute_micros
   } else {
     identical(self, old self)
   }
 
-  end = 60 * ((@current?.number else return) + 1)
-  if now.micros().floor_div(minute_micros) <= end { return }
+  end = 60 * ((@current?.number else return) + 1) * minute_micros
+  if now.micros() < end + minute_micros { return }
   @finish_hour()
-  @next_minute = end
+  @closed_until = end
 }
 
 // Finishes the current hour as it stands, and accepts a minute of any time next. It's for a
@@ -184,12 +209,14 @@ pub fn Averager.restart<n, capacity>(edit self) {
   claim every start: Moment { not @is_past(start) }
 
   @finish_hour()
-  @next_minute = no_minute_yet
+  @next_start = long_ago
+  @closed_until = long_ago
 }
 
 fn Averager.finish_hour<n, capacity>(edit self) {
   claim @current is none and @has_kept_hour_of(old self)
-  claim @settings == old @settings and @next_minute == old @next_minute
+  claim @settings == old @settings
+  claim @next_start == old @next_start and @closed_until == old @closed_until
 
   open = @current.take() else return
   @finished.push(open)
@@ -239,17 +266,23 @@ pub fn Averager.lost_hours<n, capacity>(self) -> u64 {
   @finished.lost
 }
 
-// Counts clock minutes from the start of 1970. It takes the nearest one, so that a counter which
-// samples on the minute can start a little early or late.
-fn minute_number(start: Moment) -> Int {
-  claim -30_000_000 <= start.micros() - result * 60_000_000 < 30_000_000
+// Counts clock minutes from the start of 1970, to the one that has the middle of this minute.
+fn minute_number(start: Moment) -> Int { nearest_minutes(start.micros()) }
 
-  (start.micros() + minute_micros / 2).floor_div(minute_micros)
+fn nearest_minutes(micros: Int) -> Int {
+  require micros < 1 << 62
+
+  claim -30_000_000 <= micros - result * 60_000_000 < 30_000_000
+
+  (micros + minute_micros / 2).floor_div(minute_micros)
 }
+
+// When the next minute is due, in microseconds from 1970.
+spec fn Averager.due<n, capacity>(self) -> Int { max(@next_start, @closed_until) }
 
 // Whether it's too late to add a minute that starts at this time.
 pub spec fn Averager.is_past<n, capacity>(self, start: Moment) -> Bool {
-  minute_number(start) < @next_minute
+  start.micros() + 30_000_000 < @due()
 }
 
 // Whether the hour that `before` was filling, if any, is now the newest of the finished ones, and

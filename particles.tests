@@ -77,6 +77,35 @@ test "a repeat is refused even if it's stamped just the other side of the half m
   expect averager.add(minute_at(time_at(0) + 30s + 20ms)) fails OutOfOrder { behind: 1m }
 }
 
+test "a counter whose clock is fast or slow loses none, as it drifts through every second" {
+  period = each(59s, 59.99s, 60.01s, 61s)
+  var averager = Averager<2, 128>.new(settings)
+  for number in 0..7000 {
+    _ = averager.add(minute_at(time_at(0) + period * number + 1s * (number * 7 % 30)))
+  }
+
+  averager.restart()
+  expect averager.upload_all().sum(hour => hour.1) == 7000
+}
+
+test "minutes that keep overlapping can't fill an hour much sooner than whole ones" {
+  var averager = Averager<2, 4>.new(settings)
+  for seconds in -30..3570 {
+    _ = averager.add(minute_at(time_at(0) + 1s * seconds)) catch _ {}
+  }
+
+  expect averager.current?.good_minutes == 62
+}
+
+test "a counter that reports its last minute twice a minute has about half of them refused" {
+  var averager = Averager<2, 4>.new(settings)
+  for number in 0..119 {
+    _ = averager.add(minute_at(time_at(0) + 30s * number)) catch _ {}
+  }
+
+  expect averager.current?.good_minutes == 61
+}
+
 test "hours before 1970 are split like any others" {
   var averager = Averager<2, 4>.new(settings)
   add_at(edit averager, [-61, -60, -1, 0])

@@ -132,7 +132,9 @@ pub fn follow_counter(settings: Settings, samples: [Sample]) -> Bool {
   claim result
 
   var averager = Averager<channels, capacity>.new(settings)
-  for sample in samples {
+  for at, sample in samples {
+    invariant if at < samples.size { not averager.is_past(samples[at].tick) }
+
     averager.finish_if_over(sample.arrival)
     _ = averager.add(sample.minute) catch _ { return false }
   }

@@ -10,7 +10,8 @@ type Minutes = Int where -2 <= it <= 40
 type Flags = u32 where it < 8
 type Minimum = Int where 1 <= it <= 3
 
-// How far a time is from the clock's whole minute. At 30s, the nearest minute changes.
+// How far a time is from the clock's whole minute. At 30s, the nearest minute changes, and so does
+// whether a minute overlaps the one before it by more than half.
 table Offset  | by: Duration {
   exact       | 0s
   just_before | -1us
@@ -43,7 +44,9 @@ type Model {
   settings: Settings,
   current: ModelHour = ModelHour { serial: 0, entries: [] },
   finished: List<ModelHour> = [],
-  earliest: Moment? = none,
+  // The starts of the minutes that were accepted since the last restart.
+  starts: List<Moment> = [],
+  closed_until: Moment? = none,
   lost: u64 = 0,
 }
 
@@ -61,10 +64,21 @@ fn Model.end_of_hour(self) -> Moment? {
   (try @current.entries.first()).clock_minute.round_down(1h) + 1h
 }
 
-fn Model.add(edit self, entry: Entry) {
+// Each minute so far takes a minute, and each that came after it takes at least 59 seconds more.
+fn Model.due(self) -> Moment? {
+  var due = @closed_until
+  for at, start in @starts {
+    end = start + 1m + 59s * (@starts.size - 1 - at)
+    due = max(due else end, end)
+  }
+
+  due
+}
+
+fn Model.add(edit self, start: Moment, entry: Entry) {
   if @end_of_hour() is some(end) and entry.clock_minute >= end { @finish() }
   @current.entries.push(entry)
-  @earliest = entry.clock_minute + 1m
+  @starts.push(start)
 }
 
 fn entry_for(minute: Minute<2>, settings: Settings) -> Entry {
@@ -164,12 +178,13 @@ fn compare_with_model(settings: Settings, start: Moment, steps: [Step]) {
         }
 
         entry = entry_for(minute, settings)
-        if model.earliest is some(earliest) and entry.clock_minute < earliest {
-          expected = earliest - entry.clock_minute
+        if model.due() is some(due) and minute.start < due - 30s {
+          var expected = 1m
+          while minute.start + expected < due - 30s { expected += 1m }
           expect averager.add(minute) fails OutOfOrder { behind } and behind == expected
         } else {
           expect_outcome(averager.add(minute), entry)
-          model.add(entry)
+          model.add(minute.start, entry)
         }
       }
       :wait(minutes, offset) => {
@@ -177,7 +192,7 @@ fn compare_with_model(settings: Settings, start: Moment, steps: [Step]) {
         averager.finish_if_over(now + offset.by)
         if model.end_of_hour() is some(end) and now + offset.by >= end + 1m {
           model.finish()
-          model.earliest = end
+          model.closed_until = end
         }
       }
       :upload => if averager.next_upload() is some(hour) {
@@ -194,7 +209,8 @@ fn compare_with_model(settings: Settings, start: Moment, steps: [Step]) {
       :restart => {
         averager.restart()
         model.finish()
-        model.earliest = none
+        model.starts.clear()
+        model.closed_until = none
       }
     }
 
