@@ -39,20 +39,27 @@ fn upload_finished_hours(edit averager: Averager<3, 24>) {
   }
 }
 
+// Adds a minute that arrived when the station's clock said `now`.
+fn record(edit averager: Averager<3, 24>, minute: Minute<3>, _now: Moment) {
+  _ = averager.add(minute) catch refusal {
+    Log.line("{refusal}")
+
+    // This is no mere repeat. The clock was wrong, and the averager would wait for it to catch up.
+    if refusal.behind > 1h { averager.restart() }
+  }
+}
+
 fn main() {
   var averager = Averager<3, 24>.new(settings)
   for minutes_since_six in 0..240 {
     minute = read_counter(minutes_since_six)
-    _ = averager.add(minute) catch refusal {
-      Log.line("{refusal}")
 
-      // This is no mere repeat. The clock was wrong, and the averager would wait for it to catch
-      // up.
-      if refusal.behind > 1h { averager.restart() }
-    }
+    // A real station reads its clock.
+    now = minute.start + 1m
+    record(edit averager, minute, now)
 
-    // A real station passes its clock's time, and does this even when the counter sends nothing.
-    averager.finish_if_over(minute.start + 1m)
+    // A real station does this even when the counter sends nothing.
+    averager.finish_if_over(now)
 
     is_uplink_up = minutes_since_six >= 210
     if is_uplink_up { upload_finished_hours(edit averager) }
