@@ -58,3 +58,33 @@ test "the first minute after the clock is set back is counted" {
   expect hours_from(on_time_between(180, 240) + on_time_between(0, 60))
     == [(six_oclock + 3h, 60), (six_oclock, 60)]
 }
+
+type MinuteOfMorning = Int where 0 <= it < 180
+
+// An extra minute that comes just after a real one. It's dated before that one, or in the future.
+data Stray { after: MinuteOfMorning, by: Duration, is_ahead: Bool }
+
+test "while the clock is right, no stray minutes change what's uploaded" (strays: List<Stray>) {
+  var arrivals = List<Arrival>()
+  for number in 0..180 {
+    real = on_time(number)
+    arrivals.push(real)
+    for stray in strays.filter(each_stray => each_stray.after == number) {
+      start = if stray.is_ahead {
+        real.now + 1us + stray.by.abs()
+      } else {
+        real.start - stray.by.abs()
+      }
+
+      arrivals.push(Arrival { start, now: real.now })
+    }
+  }
+
+  expect hours_from(arrivals) == [(six_oclock, 60), (six_oclock + 1h, 60), (six_oclock + 2h, 60)]
+}
+
+test "a clock that's set back costs the minutes that it repeats, or none if that's over an hour" {
+  back = each(1..=180)
+  hours = hours_from(on_time_between(0, 90) + on_time_between(90 - back, 180 - back))
+  expect hours.sum(hour => hour.1) == if back <= 60 { 180 - back } else { 180 }
+}
