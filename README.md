@@ -6,6 +6,26 @@ Add it to your program with `stet add DIR station/particles`, where DIR is this 
 ```stet
 import station/particles { Averager, Beam, Minute, Settings }
 
+// Adds a minute that arrived when the station's clock said `now`.
+fn record(edit averager: Averager<3, 24>, minute: Minute<3>, now: Moment) {
+  // A minute from the future would finish the current hour, and hold up the real ones.
+  if minute.start > now {
+    Log.line("the minute of {minute.start} is in the future")
+    return
+  }
+
+  _ = averager.add(minute) catch refusal {
+    Log.line("{refusal}")
+
+    // An old minute may only be a repeat. It's the clock that shows when it has been set back.
+    due = minute.start + refusal.behind
+    if due - now >= 1h {
+      averager.restart()
+      _ = averager.add(minute) catch _ { panic("any time is accepted after a restart") }
+    }
+  }
+}
+
 fn main() {
   // The counter has 3 size channels, and up to 24 finished hours can wait for upload.
   var averager = Averager<3, 24>.new(Settings {
@@ -17,10 +37,7 @@ fn main() {
   for number in 0..=60 {
     start = Moment.from_seconds(1_799_301_600) + 1m * number
     minute = Minute { start, counts: [24_000, 900, 3], flow_ml_per_minute: 1200, flags: 0 }
-    _ = averager.add(minute) catch refusal {
-      Log.line("{refusal}")
-      if refusal.behind > 1h { averager.restart() }  // The clock was set back.
-    }
+    record(edit averager, minute, start + 1m)  // A real station reads its clock.
 
     if averager.next_upload() is some(hour) {
       fine = hour.averages().map(averages => averages.channels[0].to_fixed(1)) else "invalid"
@@ -40,9 +57,11 @@ That prints `2027-01-07T06:00:00.000Z: 24060.0, with 0 minutes capped`. demo/mai
 | `confirm_upload(hour)` | Forgets that hour, if it's still the oldest. Call it once the upload has succeeded. |
 | `lost_hours()` | Counts the hours that were pushed out, oldest first, because too many were waiting. |
 | `finish_if_over(now)` | Finishes the current hour if it ended at least a minute ago. Call it on a timer, in case the counter goes silent. |
-| `restart()` | Finishes the current hour as it stands, and accepts any time next. Call it before a shutdown, or when the clock is set back. |
+| `restart()` | Finishes the current hour as it stands, and accepts any time next. Call it before a shutdown, or when the clock is set back. Don't call it just because a minute was refused: that splits the hour, and lets repeats in. |
 
 An `Hour` has `start()`, `is_valid()`, `averages()`, `serial`, `totals`, `good_minutes`, `capped_minutes` and `reported_minutes`. Averages are corrected counts per good minute, and an invalid hour has none. Totals and averages are `Counts`, which can be added and scaled channel by channel. A counter that drifts against the clock can give an hour 59 or 61 minutes. The hour that's being filled is `averager.current`.
+
+The averager trusts the times that it's given. So put `start` and `now` on the same clock, and keep out minutes from the future, as `record` does.
 
 The averager is a plain value with no lock, and it saves nothing. If another task does the uploading, hand it the `Hour`, and confirm it from the sampling loop.
 
@@ -89,4 +108,5 @@ The proofs rely on the claims of Stet's standard library, and on memory not runn
 
 ## What's only tested
 - That the correction is the right size and the same for each channel, and which minutes are capped. It's compared with bisection, and with a simulated counter, but not with a real instrument.
+- The example's `record`, in the demo: stray and repeated minutes change no upload, and it recovers from a clock that's set back.
 - Mixed sequences of all the calls, against a plain model that stores every minute. They have times off the minute and before 1970, any beam and flow, and confirmations that come late, twice or for an unfinished hour.

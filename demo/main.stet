@@ -40,12 +40,22 @@ fn upload_finished_hours(edit averager: Averager<3, 24>) {
 }
 
 // Adds a minute that arrived when the station's clock said `now`.
-fn record(edit averager: Averager<3, 24>, minute: Minute<3>, _now: Moment) {
+fn record(edit averager: Averager<3, 24>, minute: Minute<3>, now: Moment) {
+  // A minute from the future would finish the current hour, and hold up the real ones.
+  if minute.start > now {
+    Log.line("the minute of {minute.start} is in the future")
+    return
+  }
+
   _ = averager.add(minute) catch refusal {
     Log.line("{refusal}")
 
-    // This is no mere repeat. The clock was wrong, and the averager would wait for it to catch up.
-    if refusal.behind > 1h { averager.restart() }
+    // An old minute may only be a repeat. It's the clock that shows when it has been set back.
+    due = minute.start + refusal.behind
+    if due - now >= 1h {
+      averager.restart()
+      _ = averager.add(minute) catch _ { panic("any time is accepted after a restart") }
+    }
   }
 }
 
