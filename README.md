@@ -86,6 +86,7 @@ With 32 channels, bench/main.stet measured about 0.2 µs to add a minute, and 0.
 - Any other minute goes into the clock hour that has the middle of it, and `start()` is when that hour begins. The one exception is the hour of the earliest `Moment`, some 18,000 years ago, whose start is given as that moment.
 - No hour has the same minute twice, or reaches its minimum on minutes that mostly overlap. Each starts at least 59 seconds a minute after any earlier one, less 29 seconds in all, and an hour has at most 62.
 - Once a minute is added, it's refused from then on, as is any that starts less than 30 seconds after it, unless you call `restart()`. After that, a minute that's sent again is counted in a second report.
+- Only `restart()` can split a clock hour into two reports.
 
 **Uploads**
 - Finished hours wait in order and unchanged. The oldest leaves only when it's confirmed, or when there's no room for a new one, and then `lost_hours()` goes up by one.

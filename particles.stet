@@ -285,6 +285,11 @@ pub spec fn Averager.is_past<n, capacity>(self, start: Moment) -> Bool {
   start.micros() + 30_000_000 < @due()
 }
 
+// Whether `finish_if_over` has finished this clock hour, or a later one, since the last restart.
+pub spec fn Averager.has_closed<n, capacity>(self, hour: Hour<n>) -> Bool {
+  @closed_until >= 60 * (hour.number + 1) * minute_micros
+}
+
 // Whether the hour that `before` was filling, if any, is now the newest of the finished ones, and
 // has used up its serial number.
 pub spec fn Averager.has_kept_hour_of<n, capacity>(self, before: Averager<n, capacity>) -> Bool {

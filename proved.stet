@@ -142,6 +142,28 @@ pub fn follow_counter(settings: Settings, samples: [Sample]) -> Bool {
   true
 }
 
+// Only a restart splits a clock hour into two reports, each of which might have too few minutes.
+pub fn fill_hours(edit averager: Averager<channels, capacity>, calls: [Call]) {
+  proved require every call in calls { call is not :restart }
+
+  claim if (old averager).current is some(before) and averager.current is some(open) {
+    open.number > before.number or (open.number == before.number and open.serial == before.serial)
+  }
+
+  for call in calls {
+    invariant if (old averager).current is some(before) {
+      if averager.current is some(open) {
+        open.number > before.number
+          or (open.number == before.number and open.serial == before.serial)
+      } else {
+        averager.has_closed(before)
+      }
+    }
+
+    make(edit averager, call)
+  }
+}
+
 // A minute is reported in the clock hour that has the middle of it.
 pub fn hour_of(edit averager: Averager<channels, capacity>, minute: Minute<channels>) -> Moment? {
   claim if result is some(start) and start.micros() > -(1 << 59) {
