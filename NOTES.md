@@ -1,7 +1,10 @@
 # Notes
 
 ## Open questions
-- **Is a minute good if its flags are clean, but it has more counts than coincidence can explain?** SPEC.md defines a good minute by its flags alone, so it is. It gets the largest correction that there is, a factor of e, and is reported as *capped*, since its true counts may be higher. A network might rather drop it.
+- **Should an hour that's split by a restart or a reboot be judged as a whole?** Each part is judged alone, so with a minimum of 45, a reboot at half past leaves two invalid reports of 30 good minutes. Judging them together would mean saving the current hour, or merging the reports on the server. A new averager numbers its hours from 0 again, so the two can also have the same `serial`, and a server mustn't take that for a repeat.
+- **How far should the station's clock be trusted?** The package believes every time that it's given. One reading that's too late finishes the current hour. If it was passed to `finish_if_over`, the rest of that hour's minutes are refused. The package could instead wait for a second reading to agree, which would delay each hour.
+- **How early can a minute start, and still be a new one?** SPEC.md doesn't say. We allow 30 seconds, and a counter whose clock gains up to a second a minute. So a counter whose times wander by more than that loses some minutes, and a repeat that's stamped over 30 seconds late takes the next minute's place. A sequence number from the counter would settle both.
+- **Is a minute good if its flags are clean, but it has more counts than coincidence can explain?** SPEC.md defines a good minute by its flags alone, so it is. It gets the largest correction that there is, a factor of e, and is reported as *capped*, since its true counts may be higher. So is one with any counts and no flow. A network might rather drop it.
 - **Which coincidence model is meant?** We use the Poisson one, in which a particle is counted only if the beam was empty when it arrived. The simpler dead-time formula agrees within 1% for losses of up to 10%, and corrects less above that.
 - **Are an hour's totals of raw counts, or of corrected ones?** We add up the corrected ones.
 - **Should an hour with no minutes at all be reported as invalid?** We don't report it. Otherwise a clock that's set from 1970 to today would stall the sampling loop, and flood the station with empty hours.

@@ -52,7 +52,7 @@ That prints `2027-01-07T06:00:00.000Z: 24060.0, with 0 minutes capped`. demo/mai
 ## Calls
 | Call | What it does |
 |-|-|
-| `add(minute)` | Returns `:good` or `:capped` with the corrected counts, or `:dropped`. The first minute of a later hour finishes the current one. A minute may start on any second. One that's repeated, or starts over 30 seconds before it's due, fails with `OutOfOrder`. |
+| `add(minute)` | Returns `:good` or `:capped` with the corrected counts, or `:dropped`. The first minute of a later hour finishes the current one. A minute may start on any second. One that's repeated, or starts over 30 seconds before the next is due, fails with `OutOfOrder`. |
 | `next_upload()` | Returns the oldest finished hour, valid or not. |
 | `confirm_upload(hour)` | Forgets that hour, if it's still the oldest. Call it once the upload has succeeded. |
 | `lost_hours()` | Counts the hours that were pushed out, oldest first, because too many were waiting. |
@@ -84,13 +84,13 @@ With 32 channels, bench/main.stet measured about 0.2 µs to add a minute, and 0.
 - A minute is refused exactly when it starts over 30 seconds before the next one is due (NOTES.md says when that is). That changes nothing, and `behind` says how long before, to the nearest minute.
 - A working counter never has a minute refused, whichever second its minutes start on. Its clock may be slow, or up to a second a minute fast, and its starts may wander by 29 seconds. That holds with `finish_if_over` on a timer too, if each minute arrives within 30 seconds of its end.
 - Any other minute goes into the clock hour that has the middle of it, and `start()` is when that hour begins. The one exception is the hour of the earliest `Moment`, some 18,000 years ago, whose start is given as that moment.
-- No hour has the same minute twice, or reaches its minimum on minutes that mostly overlap. Each starts at least 59 seconds a minute after any earlier one, less 29 seconds in all, and an hour has at most 62.
+- No hour has the same minute twice, or reaches its minimum on minutes that mostly overlap. Two that are k minutes apart in an hour's order start at least 59k - 29 seconds apart, and an hour has at most 62.
 - Once a minute is added, it's refused from then on, as is any that starts less than 30 seconds after it, unless you call `restart()`. After that, a minute that's sent again is counted in a second report.
 - Only `restart()` can split a clock hour into two reports.
 
 **Uploads**
 - Finished hours wait in order and unchanged. The oldest leaves only when it's confirmed, or when there's no room for a new one, and then `lost_hours()` goes up by one.
-- Hours are numbered in turn, so no two that an averager holds have the same `serial`. The numbers would only start over after 2^64 hours.
+- Hours are numbered in turn, so no two that an averager holds have the same `serial`. The numbers start over with each new averager, as after a reboot, and after 2^64 hours.
 - Whatever calls come between `next_upload` and `confirm_upload`, the confirmation forgets that very hour if it's still the oldest, and otherwise changes nothing.
 - Any other confirmation does nothing either, unless it has the oldest hour's serial number, start, validity, counts of minutes and totals.
 
