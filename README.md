@@ -82,11 +82,11 @@ With 32 channels, bench/main.stet measured about 0.2 µs to add a minute, and 0.
 
 **Time**
 - A minute is refused exactly when it starts over 30 seconds before the next one is due (NOTES.md says when that is). That changes nothing, and `behind` says how long before, to the nearest minute.
-- A working counter never has a minute refused, whichever second its minutes start on. Its clock may be slow, or up to a second a minute fast, and its starts may wander by 29 seconds. That holds with `finish_if_over` on a timer too, if each minute arrives within 30 seconds of its end.
-- Any other minute goes into the clock hour that has the middle of it, and `start()` is when that hour begins. The one exception is the hour of the earliest `Moment`, some 18,000 years ago, whose start is given as that moment.
+- A new averager never refuses a working counter's minutes, whichever second they start on. The counter's clock may be slow, or up to a second a minute fast, and its starts may wander by 29 seconds. That holds with `finish_if_over` called as each minute arrives, if that's within 30 seconds of the minute's end.
+- A minute that's accepted goes into the clock hour that has the middle of it, and `start()` is when that hour begins. The one exception is the hour of the earliest `Moment`, some 18,000 years ago, whose start is given as that moment.
 - No hour has the same minute twice, or reaches its minimum on minutes that mostly overlap. Two that are k minutes apart in an hour's order start at least 59k - 29 seconds apart, and an hour has at most 62.
 - Once a minute is added, it's refused from then on, as is any that starts less than 30 seconds after it, unless you call `restart()`. After that, a minute that's sent again is counted in a second report.
-- Only `restart()` can split a clock hour into two reports.
+- An averager never splits a clock hour into two reports, unless you call `restart()`.
 
 **Uploads**
 - Finished hours wait in order and unchanged. The oldest leaves only when it's confirmed, or when there's no room for a new one, and then `lost_hours()` goes up by one.

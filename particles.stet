@@ -54,9 +54,13 @@ pub type Averager<n, capacity> {
   claim if @current is some(open) {
     open.settings == @settings
       and open.reported_minutes >= 1
-      and 60 * open.number * minute_micros + 59_000_000 * open.reported_minutes - 29_000_000
-        <= @next_start
       and @closed_until < 60 * (open.number + 1) * minute_micros
+  }
+
+  // The hour's minutes have used up this much of it, which limits how many it can have.
+  claim if @current is some(open) {
+    @next_start - 60 * open.number * minute_micros
+      >= 59_000_000 * open.reported_minutes - 29_000_000
   }
 
   // The hour has only its own minutes, and it's too late to add any of them again.
