@@ -9,6 +9,7 @@ import ./backlog { Backlog }
 import ./coincidence
 import ./counts
 import ./hour
+import ./layout { Header }
 
 pub type Positive = coincidence.Positive
 
@@ -36,6 +37,15 @@ OutOfOrder is Shown {
   }
 }
 
+pub type SaveBuffer<n, capacity> = [u8; 72 + (capacity + 1) * (24 + 8 * n)]
+
+// A save was refused, since it needs more bytes than the buffer has.
+pub data BufferTooSmall { needed: Int }
+
+BufferTooSmall is Shown {
+  fn text(self) -> Text { "the buffer is too small for a save of {@needed} bytes" }
+}
+
 // Averages a counter's n channels, and keeps up to `capacity` finished hours until they're
 // uploaded.
 pub type Averager<n, capacity> {
@@ -49,6 +59,8 @@ pub type Averager<n, capacity> {
   // The end of the last hour that `finish_if_over` finished, in the same units.
   closed_until: Int,
   next_serial: u64 = 0,
+  // The number of the last save, whether this averager made it or was restored from it.
+  save_number: u64 = 0,
 }
   claim long_ago <= @next_start <= -long_ago and long_ago <= @closed_until <= -long_ago
   claim if @current is some(open) {
@@ -268,6 +280,68 @@ pub fn Averager.lost_hours<n, capacity>(self) -> u64 {
   claim never panics
 
   @finished.lost
+}
+
+// The most bytes that a save can need, which is with the backlog full and an hour being filled.
+pub fn Averager.max_save_size<n, capacity>() -> Int {
+  claim never allocates
+  claim never frees
+  claim terminates
+  claim never panics
+
+  layout.save_size<n>(capacity + 1)
+}
+
+// An array of that many bytes, since a call can't give the size of one.
+pub fn Averager.save_buffer<n, capacity>() -> SaveBuffer<n, capacity> {
+  claim never allocates
+  claim never frees
+  claim terminates
+  claim never panics
+
+  claim result.size == Averager<n, capacity>.max_save_size()
+
+  [0; 72 + (capacity + 1) * (24 + 8 * n)]
+}
+
+// Writes a save at the start of the buffer, and returns its size. It changes the averager only to
+// number the save, so call it on the averager itself, and not on a copy.
+pub fn Averager.save<n, capacity>(edit self, edit buffer: [u8]) -> Size fails BufferTooSmall {
+  claim never allocates
+  claim never frees
+  claim terminates
+  claim never panics
+
+  header = Header { ..@header(), save_number: @save_number +% 1 }
+  size = layout.save_size<n>(header.hours())
+  if size > buffer.size { fail BufferTooSmall { needed: size } }
+
+  edit save = buffer[..size]
+  layout.write_header<n>(edit save, header)
+  for index in 0..header.hours() {
+    if @held_hour(index) is some(held) { layout.write_hour(edit save, index, held) }
+  }
+
+  layout.write_checksum(edit save)
+  @save_number = header.save_number
+  size
+}
+
+fn Averager.header<n, capacity>(self) -> Header {
+  Header {
+    save_number: @save_number,
+    next_start: @next_start,
+    closed_until: @closed_until,
+    next_serial: @next_serial,
+    lost: @finished.lost,
+    waiting: @finished.size,
+    is_filling: @current is not none,
+  }
+}
+
+// The waiting hours from the oldest on, and then the one that's being filled.
+fn Averager.held_hour<n, capacity>(self, index: Int) -> Hour<n>? {
+  if index == @finished.size { @current } else { @finished.get(index) }
 }
 
 // Counts clock minutes from the start of 1970, to the one that has the middle of this minute.

@@ -1,0 +1,52 @@
+// The station that the tests of saving and restoring share.
+import particles { Averager, Beam, Hour, Minute, Settings }
+
+pub const settings = Settings {
+  beam: Beam { transit_ns: 6000, at_flow_ml_per_minute: 1200 },
+  disqualifying_flags: particles.laser_fault | particles.flow_fault | particles.saturation,
+  min_good_minutes: 45,
+}
+
+pub fn at(hour: Int, minute: Int) -> Moment {
+  Moment.from_seconds(1_799_280_000) + 1h * hour + 1m * minute
+}
+
+pub fn minute_at<n>(start: Moment, flags: u32 = 0) -> Minute<n> {
+  var counts = [u32(0); n]
+  for channel in 0..n { counts[channel] = [u32(24_000), 900, 3][channel % 3] }
+  Minute { start, counts, flow_ml_per_minute: 1200, flags }
+}
+
+// Adds a minute at each step from `from` to `to`, including both.
+pub fn add_range<n, capacity>(
+  edit averager: Averager<n, capacity>,
+  from: Moment,
+  to: Moment,
+  step: Duration = 1m,
+  flags: u32 = 0,
+) {
+  var start = from
+  while start <= to {
+    _ = averager.add(minute_at<n>(start, flags))
+    start += step
+  }
+}
+
+pub fn saved<n, capacity>(edit averager: Averager<n, capacity>) -> List<u8> {
+  var buffer = erased(Averager<n, capacity>.max_save_size())
+  size = averager.save(edit buffer)
+  copy buffer[..size]
+}
+
+pub fn erased(size: Int = 2048) -> List<u8> { List.filled(size, u8(0xff)) }
+
+// It's given a copy of the averager, and empties that.
+pub fn waiting<n, capacity>(take averager: Averager<n, capacity>) -> List<Hour<n>> {
+  var hours = List<Hour<n>>()
+  while averager.next_upload() is some(hour) {
+    hours.push(hour)
+    averager.confirm_upload(hour)
+  }
+
+  hours
+}
