@@ -13,12 +13,12 @@ pub type Backlog<T: Plain + Copy, capacity> {
     if @first <= index < @first + @size or index < @first + @size - capacity { slot is not none }
   }
 
-pub fn Backlog.new<T: Plain + Copy, capacity>() -> Backlog<T, capacity> {
+pub fn Backlog.new<T: Plain + Copy, capacity>(lost: u64 = 0) -> Backlog<T, capacity> {
   require capacity > 0
 
-  claim result.size == 0 and result.lost == 0
+  claim result.size == 0 and result.lost == lost
 
-  Backlog { slots: [none; capacity], first: 0, size: 0, lost: 0 }
+  Backlog { slots: [none; capacity], first: 0, size: 0, lost }
 }
 
 // Position 0 is the oldest item.

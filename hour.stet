@@ -22,6 +22,14 @@ pub data Minute<n> { start: Moment, counts: [u32; n], flow_ml_per_minute: u32, f
 // What became of a minute. A capped one is good too, but its counts were too high to correct fully.
 pub type Outcome<n> = good(Counts<n>) | capped(Counts<n>) | dropped
 
+// What some minutes have added up to.
+pub data Tally<n> {
+  reported_minutes: Int,
+  good_minutes: Int,
+  capped_minutes: Int,
+  totals: Counts<n>,
+}
+
 pub type Hour<n> {
   // The number of whole hours from the start of 1970 to this one.
   pub readonly number: Int,
@@ -35,13 +43,18 @@ pub type Hour<n> {
   pub readonly capped_minutes: Int,
   // The sum of the good minutes' corrected counts.
   pub readonly totals: Counts<n>,
+  // A save doesn't list an hour's minutes. So a restored hour begins with their tally, and its
+  // history has those that came later. Any other hour begins with nothing.
+  pub readonly carried: ProofOnly<Tally<n>>,
   pub readonly history: ProofOnly<List<Minute<n>>>,
 } where 0 <= capped_minutes <= good_minutes <= reported_minutes <= max_minutes
-  claim @reported_minutes == @history.size
-  claim @good_minutes == @history.count(minute => is_good(minute, @settings))
-  claim @capped_minutes == @history.count(minute => is_capped(minute, @settings))
+  claim @reported_minutes == @carried.reported_minutes + @history.size
+  claim @good_minutes
+    == @carried.good_minutes + @history.count(minute => is_good(minute, @settings))
+  claim @capped_minutes
+    == @carried.capped_minutes + @history.count(minute => is_capped(minute, @settings))
   claim every channel in 0..n {
-    identical(@totals.channels[channel], good_total(@history, @settings, channel))
+    identical(@totals.channels[channel], good_total(@carried.totals, @history, @settings, channel))
   }
 
   // No reading, however odd, makes a total negative, infinite or NaN.
@@ -51,8 +64,9 @@ pub type Hour<n> {
 
 internal fn Hour.new<n>(number: Int, settings: Settings, serial: u64 = 0) -> Hour<n> {
   claim result.number == number and result.settings == settings and result.serial == serial
-  claim result.history.size == 0
+  claim result.history.size == 0 and result.carries_nothing()
 
+  totals = Counts<n>.zero()
   Hour {
     number,
     settings,
@@ -60,7 +74,31 @@ internal fn Hour.new<n>(number: Int, settings: Settings, serial: u64 = 0) -> Hou
     reported_minutes: 0,
     good_minutes: 0,
     capped_minutes: 0,
-    totals: Counts.zero(),
+    totals,
+    carried: proof_only(Tally { reported_minutes: 0, good_minutes: 0, capped_minutes: 0, totals }),
+    history: proof_only([]),
+  }
+}
+
+// Returns none if no minutes could have added up to that tally.
+internal fn Hour.restored<n>(
+  number: Int,
+  settings: Settings,
+  serial: u64,
+  tally: Tally<n>,
+) -> Hour<n>? {
+  Tally { reported_minutes, good_minutes, capped_minutes, totals } = tally
+  if not (0 <= capped_minutes <= good_minutes <= reported_minutes <= max_minutes) { return none }
+  if not totals.channels.all(total => 0.0 <= total <= 1.2e10 * F64(good_minutes)) { return none }
+  Hour {
+    number,
+    settings,
+    serial,
+    reported_minutes,
+    good_minutes,
+    capped_minutes,
+    totals,
+    carried: proof_only(tally),
     history: proof_only([]),
   }
 }
@@ -69,7 +107,7 @@ internal fn Hour.add<n>(edit self, minute: Minute<n>) -> Outcome<n> {
   require @reported_minutes < max_minutes
   proved require @reported_minutes < max_minutes
 
-  claim @history == old @history + [minute]
+  claim @history == old @history + [minute] and identical(@carried, old @carried)
   claim @number == old @number and @settings == old @settings and @serial == old @serial
   claim (result is :dropped) == not is_good(minute, @settings)
   claim (result is :capped(_)) == is_capped(minute, @settings)
@@ -110,7 +148,8 @@ pub fn Hour.is_valid<n>(self) -> Bool {
   claim never panics
 
   claim result
-    == (@history.count(minute => is_good(minute, @settings)) >= @settings.min_good_minutes)
+    == (@carried.good_minutes + @history.count(minute => is_good(minute, @settings))
+      >= @settings.min_good_minutes)
 
   @good_minutes >= @settings.min_good_minutes
 }
@@ -164,13 +203,26 @@ pub spec fn is_capped<n>(minute: Minute<n>, settings: Settings) -> Bool {
 }
 
 // One channel's corrected counts, added up over the good minutes in the order that they came.
-pub spec fn good_total<n>(minutes: [Minute<n>], settings: Settings, channel: Int) -> F64 {
+pub spec fn good_total<n>(
+  from: Counts<n>,
+  minutes: [Minute<n>],
+  settings: Settings,
+  channel: Int,
+) -> F64 {
   require 0 <= channel < n
 
-  last = minutes.last() else return 0.0
-  earlier = good_total(minutes[..minutes.size - 1], settings, channel)
+  last = minutes.last() else return from.channels[channel]
+  earlier = good_total(from, minutes[..minutes.size - 1], settings, channel)
   if not is_good(last, settings) { return earlier }
   earlier + settings.beam.correct(last.counts, last.flow_ml_per_minute).counts.channels[channel]
+}
+
+// Whether all of the hour's minutes are in its history.
+pub spec fn Hour.carries_nothing<n>(self) -> Bool {
+  @carried.reported_minutes == 0
+    and @carried.good_minutes == 0
+    and @carried.capped_minutes == 0
+    and every channel in 0..n { identical(@carried.totals.channels[channel], 0.0) }
 }
 
 // Whether the hour has changed by just what the outcome says. With no `before`, it started empty.

@@ -21,6 +21,8 @@ pub type MinGoodMinutes = hour.MinGoodMinutes
 pub type Minute<n> = hour.Minute<n>
 pub type Outcome<n> = hour.Outcome<n>
 pub type Settings = hour.Settings
+pub type Tally<n> = hour.Tally<n>
+pub type Unusable = layout.Unusable
 
 // Flags for a counter that has no layout of its own. Any other bits work as well.
 pub const laser_fault: u32 = 1
@@ -46,9 +48,27 @@ BufferTooSmall is Shown {
   fn text(self) -> Text { "the buffer is too small for a save of {@needed} bytes" }
 }
 
+// One of the two areas of flash that a station writes its saves to, in turn.
+pub type Area = first | second
+
+pub fn Area.other(self) -> Area {
+  if self is :first { :second } else { :first }
+}
+
+// `area` held the save, so the next one goes in the other.
+pub data Restored<n, capacity> { averager: Averager<n, capacity>, area: Area }
+
+// Restoring was refused, with a reason for each area.
+pub data NoUsableSave { first: Unusable, second: Unusable }
+
+NoUsableSave is Shown {
+  fn text(self) -> Text { "the first area {@first}, and the second {@second}" }
+}
+
 // Averages a counter's n channels, and keeps up to `capacity` finished hours until they're
 // uploaded.
 pub type Averager<n, capacity> {
+  // These are for each hour that begins. A restored hour keeps its own.
   pub readonly settings: Settings,
   // The hour that's being filled.
   pub readonly current: Hour<n>?,
@@ -64,9 +84,7 @@ pub type Averager<n, capacity> {
 }
   claim long_ago <= @next_start <= -long_ago and long_ago <= @closed_until <= -long_ago
   claim if @current is some(open) {
-    open.settings == @settings
-      and open.reported_minutes >= 1
-      and @closed_until < 60 * (open.number + 1) * minute_micros
+    open.reported_minutes >= 1 and @closed_until < 60 * (open.number + 1) * minute_micros
   }
 
   // The hour's minutes have used up this much of it, which limits how many it can have.
@@ -135,6 +153,7 @@ pub fn Averager.new<n, capacity>(settings: Settings) -> Averager<n, capacity> {
 // since a counter's minutes may start on any second.
 pub fn Averager.add<n, capacity>(edit self, minute: Minute<n>) -> Outcome<n> fails OutOfOrder {
   spec hour_number = minute_number(minute.start).floor_div(60)
+  spec applied = (old self).settings_for(hour_number)
 
   claim never allocates
   claim never frees
@@ -153,10 +172,10 @@ pub fn Averager.add<n, capacity>(edit self, minute: Minute<n>) -> Outcome<n> fai
     @next_start == max(minute.start.micros() + 60_000_000, old @next_start + 59_000_000)
   }
 
-  claim if succeeds { (result is :dropped) == not hour.is_good(minute, @settings) }
-  claim if succeeds { (result is :capped(_)) == hour.is_capped(minute, @settings) }
+  claim if succeeds { (result is :dropped) == not hour.is_good(minute, applied) }
+  claim if succeeds { (result is :capped(_)) == hour.is_capped(minute, applied) }
   claim if succeeds and result is :good(corrected) | :capped(corrected) {
-    identical(corrected, @settings.beam.correct(minute.counts, minute.flow_ml_per_minute).counts)
+    identical(corrected, applied.beam.correct(minute.counts, minute.flow_ml_per_minute).counts)
   }
 
   claim if succeeds and result is :good(corrected) | :capped(corrected) {
@@ -166,13 +185,18 @@ pub fn Averager.add<n, capacity>(edit self, minute: Minute<n>) -> Outcome<n> fai
   claim if succeeds {
     @current is some(open)
       and open.number == hour_number
+      and open.settings == applied
       and if old @current is some(before) and before.number == hour_number {
         open.history == before.history + [minute]
+          and identical(open.carried, before.carried)
           and open.has_tallied(result, before)
           and identical(@finished, old @finished)
           and @next_serial == old @next_serial
       } else {
-        open.history == [minute] and open.has_tallied(result, none) and @has_kept_hour_of(old self)
+        open.history == [minute]
+          and open.carries_nothing()
+          and open.has_tallied(result, none)
+          and @has_kept_hour_of(old self)
       }
   }
 
@@ -327,6 +351,68 @@ pub fn Averager.save<n, capacity>(edit self, edit buffer: [u8]) -> Size fails Bu
   size
 }
 
+// Carries on from the later of the usable saves in two areas of flash. The settings apply from the
+// next hour that begins.
+pub fn Averager.restore<n, capacity>(
+  first: [u8],
+  second: [u8],
+  settings: Settings,
+) -> Restored<n, capacity> fails NoUsableSave {
+  require capacity > 0
+
+  claim never allocates
+  claim never frees
+  claim terminates
+  claim never panics
+
+  // The later save is tried first, so that only one averager is ever built. If either number is
+  // garbage, then that save is unusable, and the order doesn't matter.
+  is_second_later = Int.wrap(layout.save_number(second) -% layout.save_number(first)) > 0
+  later: Area = if is_second_later { :second } else { :first }
+  var refusal = NoUsableSave { first: :blank, second: :blank }
+  for area in [later, later.other()] {
+    averager = Averager<n, capacity>.read(
+      if area is :first { first } else { second },
+      settings,
+    ) catch reason {
+      if area is :first { refusal.first = reason } else { refusal.second = reason }
+      continue
+    }
+
+    return Restored { averager, area }
+  }
+
+  fail refusal
+}
+
+fn Averager.read<n, capacity>(area: [u8], settings: Settings) -> Averager<n, capacity>
+    fails Unusable {
+  require capacity > 0
+
+  save = layout.find_save<n>(area)
+  header = layout.read_header<n>(save) else fail :damaged
+  var finished = Backlog<Hour<n>, capacity>.new(header.lost)
+  for index in 0..header.waiting {
+    serial = header.next_serial -% u64(header.waiting - index)
+    finished.push(layout.read_hour<n>(save, index, serial) else fail :damaged)
+  }
+
+  var current: Hour<n>? = none
+  if header.is_filling {
+    current = layout.read_hour<n>(save, header.waiting, header.next_serial) else fail :damaged
+  }
+
+  Averager {
+    settings,
+    current,
+    finished,
+    next_start: header.next_start,
+    closed_until: header.closed_until,
+    next_serial: header.next_serial,
+    save_number: header.save_number,
+  }
+}
+
 fn Averager.header<n, capacity>(self) -> Header {
   Header {
     save_number: @save_number,
@@ -357,6 +443,11 @@ fn nearest_minutes(micros: Int) -> Int {
 
 // When the next minute is due, in microseconds from 1970.
 spec fn Averager.due<n, capacity>(self) -> Int { max(@next_start, @closed_until) }
+
+// The settings that a minute of this clock hour is judged by.
+pub spec fn Averager.settings_for<n, capacity>(self, hour_number: Int) -> Settings {
+  if @current is some(open) and open.number == hour_number { open.settings } else { @settings }
+}
 
 // Whether it's too late to add a minute that starts at this time.
 pub spec fn Averager.is_past<n, capacity>(self, start: Moment) -> Bool {
