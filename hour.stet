@@ -89,7 +89,7 @@ internal fn Hour.restored<n>(
 ) -> Hour<n>? {
   Tally { reported_minutes, good_minutes, capped_minutes, totals } = tally
   if not (0 <= capped_minutes <= good_minutes <= reported_minutes <= max_minutes) { return none }
-  if not totals.channels.all(total => 0.0 <= total <= 1.2e10 * F64(good_minutes)) { return none }
+  if not totals.channels.all(total => is_possible_total(total, good_minutes)) { return none }
   Hour {
     number,
     settings,
@@ -101,6 +101,11 @@ internal fn Hour.restored<n>(
     carried: proof_only(tally),
     history: proof_only([]),
   }
+}
+
+// A corrected count is 0 or at least 1, and is under 1.2e10. Not even a 0 is ever negative.
+fn is_possible_total(total: F64, good_minutes: Int) -> Bool {
+  total.bits() == 0 or 1.0 <= total <= 1.2e10 * F64(good_minutes)
 }
 
 internal fn Hour.add<n>(edit self, minute: Minute<n>) -> Outcome<n> {

@@ -123,6 +123,10 @@ pub type Averager<n, capacity> {
 const long_ago = -(1 << 60)
 
 const minute_micros = 60_000_000
+const hour_micros = 60 * minute_micros
+
+// The number of the hour that has the last Moment.
+const last_hour = (1 << 59) / hour_micros
 
 // A counter's clock may run fast, but its minutes can't keep coming any sooner than this.
 const shortest_minute_micros = 59_000_000
@@ -391,17 +395,20 @@ fn Averager.read<n, capacity>(area: [u8], settings: Settings) -> Averager<n, cap
 
   save = layout.find_save<n>(area)
   header = layout.read_header<n>(save) else fail :damaged
+  if not has_possible_counts(header) { fail :damaged }
+
   var finished = Backlog<Hour<n>, capacity>.new(header.lost)
   for index in 0..header.waiting {
     serial = header.next_serial -% u64(header.waiting - index)
-    finished.push(layout.read_hour<n>(save, index, serial) else fail :damaged)
+    finished.push(read_held_hour<n>(save, index, serial))
   }
 
   var current: Hour<n>? = none
   if header.is_filling {
-    current = layout.read_hour<n>(save, header.waiting, header.next_serial) else fail :damaged
+    current = read_held_hour<n>(save, header.waiting, header.next_serial)
   }
 
+  if not are_possible_times(header.next_start, header.closed_until, current) { fail :damaged }
   Averager {
     settings,
     current,
@@ -411,6 +418,50 @@ fn Averager.read<n, capacity>(area: [u8], settings: Settings) -> Averager<n, cap
     next_serial: header.next_serial,
     save_number: header.save_number,
   }
+}
+
+fn read_held_hour<n>(save: [u8], index: Size, serial: u64) -> Hour<n> fails Unusable {
+  proved require layout.save_size<n>(index + 1) <= save.size
+
+  held = layout.read_hour<n>(save, index, serial) else fail :damaged
+  if not could_be_held(held) { fail :damaged }
+  held
+}
+
+// Each lost or waiting hour has used up a serial number. No station lives to use 2^63 of those, and
+// a save that said so could have `add` panic on the count of lost hours.
+fn has_possible_counts(header: Header) -> Bool {
+  i128(header.lost) + header.waiting <= header.next_serial < 1 << 63
+}
+
+// An hour is begun by a minute, which has to start at some Moment.
+fn could_be_held<n>(held: Hour<n>) -> Bool {
+  held.reported_minutes >= 1 and -last_hour - 1 <= held.number <= last_hour
+}
+
+// Whether any calls could leave an averager with these times, while it's filling that hour.
+fn are_possible_times<n>(next_start: Int, closed_until: Int, current: Hour<n>?) -> Bool {
+  is_closed = closed_until != long_ago
+  if is_closed and not is_end_of_hour(closed_until) { return false }
+  if current is some(open) {
+    if not could_be_held(open) { return false }
+    start = open.number * hour_micros
+    closed_until <= start and could_be_due(next_start, start, open.reported_minutes)
+  } else if is_closed {
+    could_be_due(next_start, closed_until - hour_micros, 1)
+  } else {
+    next_start == long_ago
+  }
+}
+
+fn is_end_of_hour(micros: Int) -> Bool {
+  micros % hour_micros == 0 and -last_hour <= micros / hour_micros <= last_hour + 1
+}
+
+// Whether the next minute could be due then, after at least this many in the hour from `start`.
+fn could_be_due(next_start: Int, start: Int, minutes: Int) -> Bool {
+  start + shortest_minute_micros * minutes - 29_000_000 <= next_start
+    and next_start < start + hour_micros + shortest_minute_micros
 }
 
 fn Averager.header<n, capacity>(self) -> Header {
