@@ -1,6 +1,7 @@
 // Compares the package with a plain model, which stores every minute and works each hour out anew.
-import particles { Averager, Beam, Hour, Minute, OutOfOrder, Outcome, Settings }
+import particles { Averager, Beam, Hour, Minute, NoUsableSave, OutOfOrder, Outcome, Settings }
 import random
+import ./station { erased, saved }
 
 const capacity = 2
 const usual_beam = Beam { transit_ns: 6000, at_flow_ml_per_minute: 1000 }
@@ -25,7 +26,8 @@ table Offset  | by: Duration {
 data Reading { counts: [u32; 2], flow: u32?, flags: Flags }
 
 // `send` begins an upload, and `confirm` ends any that was ever begun, perhaps not for the first
-// time. `upload` does both at once.
+// time. `upload` does both at once. `tear` loses power after that many bytes of a save, and
+// `reboot` loses it between saves, and may bring new settings.
 type Step =
   | add(Minutes, Offset, Reading)
   | wait(Minutes, Offset)
@@ -34,11 +36,45 @@ type Step =
   | send_current
   | confirm(u8)
   | restart
+  | save
+  | tear(u8)
+  | reboot(Changes?)
+
+data Changes { beam: Beam?, disqualifying_flags: Flags, minimum: Minimum }
+
+fn Changes.settings(self) -> Settings {
+  Settings {
+    beam: @beam else usual_beam,
+    disqualifying_flags: @disqualifying_flags,
+    min_good_minutes: @minimum,
+  }
+}
 
 // A minute that was accepted. It has no `corrected` counts if it was dropped.
 data Entry { clock_minute: Moment, corrected: [F64; 2]?, is_capped: Bool, is_near_peak: Bool }
 
-data ModelHour { serial: u64, entries: List<Entry> }
+// It has no settings until its first minute.
+data ModelHour { serial: u64, entries: List<Entry>, settings: Settings? = none }
+
+// All that an upload says. After a power cut, other minutes can make the very same report.
+data Report {
+  serial: u64,
+  start: Moment,
+  settings: Settings?,
+  minutes: (Int, Int, Int),
+  totals: (F64, F64),
+}
+
+fn ModelHour.report(self) -> Report {
+  good = @entries.filter_map(entry => entry.corrected)
+  Report {
+    serial: @serial,
+    start: @entries[0].clock_minute.round_down(1h),
+    settings: @settings,
+    minutes: (@entries.size, good.size, @entries.count(entry => entry.is_capped)),
+    totals: (good.sum(counts => counts[0]), good.sum(counts => counts[1])),
+  }
+}
 
 type Model {
   settings: Settings,
@@ -77,8 +113,40 @@ fn Model.due(self) -> Moment? {
 
 fn Model.add(edit self, start: Moment, entry: Entry) {
   if @end_of_hour() is some(end) and entry.clock_minute >= end { @finish() }
+  @current.settings = @current.settings else @settings
   @current.entries.push(entry)
   @starts.push(start)
+}
+
+// An hour keeps the settings that it began with.
+fn Model.settings_at(self, start: Moment) -> Settings {
+  if @end_of_hour() is some(end) and start + 30s < end {
+    @current.settings else @settings
+  } else {
+    @settings
+  }
+}
+
+// Two areas of flash, and the model as it was at the last save that was written whole.
+type Flash { areas: List<List<u8>> = [erased(), erased()], next: Int = 0, kept: Model? = none }
+
+fn Flash.write(edit self, save: [u8], bytes: Int, model: Model) {
+  @areas[@next][..bytes].copy_from(save[..bytes])
+  if @areas[@next].starts_with(save) {
+    @kept = model
+    @next = 1 - @next
+  }
+}
+
+fn Flash.reboot(self, settings: Settings) -> (Averager<2, capacity>, Model) {
+  kept = @kept else {
+    expect Averager<2, capacity>.restore(@areas[0], @areas[1], settings) fails NoUsableSave { .. }
+    return (Averager<2, capacity>.new(settings), Model { settings })
+  }
+
+  restored = Averager<2, capacity>.restore(@areas[0], @areas[1], settings)
+  expect Int(restored.area.other()) == @next
+  (restored.averager, Model { ..kept, settings })
 }
 
 fn entry_for(minute: Minute<2>, settings: Settings) -> Entry {
@@ -130,7 +198,8 @@ fn expect_outcome(outcome: Outcome<2>, entry: Entry) {
   }
 }
 
-fn expect_hour(hour: Hour<2>, expected: ModelHour, settings: Settings) {
+fn expect_hour(hour: Hour<2>, expected: ModelHour) {
+  settings = expected.settings else panic("an hour has a minute")
   good = expected.entries.filter_map(entry => entry.corrected)
   is_valid = good.size >= settings.min_good_minutes
   expect hour.serial == expected.serial and hour.settings == settings
@@ -151,12 +220,12 @@ fn expect_hour(hour: Hour<2>, expected: ModelHour, settings: Settings) {
 
 // It's given a copy of the averager, and empties that to see every waiting hour.
 fn expect_state(take averager: Averager<2, capacity>, model: Model) {
-  expect averager.lost_hours() == model.lost
+  expect averager.lost_hours() == model.lost and averager.settings == model.settings
   expect (averager.current is none) == model.current.entries.is_empty()
-  if averager.current is some(hour) { expect_hour(hour, model.current, model.settings) }
+  if averager.current is some(hour) { expect_hour(hour, model.current) }
   for expected in model.finished {
     hour = averager.next_upload() else panic("hour {expected.serial} is missing")
-    expect_hour(hour, expected, model.settings)
+    expect_hour(hour, expected)
     averager.confirm_upload(hour)
   }
 
@@ -165,7 +234,7 @@ fn expect_state(take averager: Averager<2, capacity>, model: Model) {
 
 fn compare_with_model(settings: Settings, start: Moment, steps: [Step]) {
   var averager = Averager<2, capacity>.new(settings), model = Model { settings }
-  var now = start, sent = List<(Hour<2>, ModelHour)>()
+  var now = start, sent = List<(Hour<2>, ModelHour)>(), flash = Flash {}
   for step in steps {
     match step {
       :add(minutes, offset, reading) => {
@@ -177,7 +246,7 @@ fn compare_with_model(settings: Settings, start: Moment, steps: [Step]) {
           flags: reading.flags,
         }
 
-        entry = entry_for(minute, settings)
+        entry = entry_for(minute, model.settings_at(minute.start))
         if model.due() is some(due) and minute.start < due - 30s {
           var expected = 1m
           while minute.start + expected < due - 30s { expected += 1m }
@@ -204,7 +273,7 @@ fn compare_with_model(settings: Settings, start: Moment, steps: [Step]) {
       :confirm(choice) => if not sent.is_empty() {
         (hour, expected) = sent[sent.size - 1 - Int(choice) % sent.size]
         averager.confirm_upload(hour)
-        if model.finished.first() == expected { _ = model.finished.remove(0) }
+        if model.finished.first()?.report() == expected.report() { _ = model.finished.remove(0) }
       }
       :restart => {
         averager.restart()
@@ -212,10 +281,33 @@ fn compare_with_model(settings: Settings, start: Moment, steps: [Step]) {
         model.starts.clear()
         model.closed_until = none
       }
+      :save => {
+        save = saved(edit averager)
+        flash.write(save, save.size, model)
+      }
+      :tear(bytes) => {
+        save = saved(edit averager)
+        flash.write(save, min(Int(bytes), save.size), model)
+        (averager, model) = flash.reboot(model.settings)
+      }
+      :reboot(changes) => (averager, model) = flash.reboot(changes?.settings() else model.settings)
     }
 
     expect_state(averager, model)
   }
+}
+
+test "a copy from before a power cut confirms a later hour that makes the same report" {
+  reading = Reading { counts: [0, 0], flow: none, flags: 0 }
+  settings = Settings { beam: usual_beam, disqualifying_flags: 0, min_good_minutes: 1 }
+  compare_with_model(settings, Moment.epoch(), [
+    :add(0, :early, reading),
+    :send_current,
+    :reboot(none),
+    :add(0, :too_late, reading),
+    :restart,
+    :confirm(0),
+  ])
 }
 
 // Each is a whole minute. A run from `into_1970` soon crosses the start of that year.
@@ -241,6 +333,7 @@ test "it behaves like the model" (
 test "a day at a station is like the model's" {
   era = each(Era.all)
   minimum = each(45, 60)
+  has_power_cuts = each(false, true)
   var rng = random.new(u64(10 * minimum + Int(era))), steps = List<Step>()
   for number in 0..24 * 60 {
     // One hour in three has no faults, and the uplink is down for a third of the day.
@@ -253,6 +346,8 @@ test "a day at a station is like the model's" {
     }))
 
     if rng.chance(0.1) { steps.push(:wait(0, :exact)) }
+    if has_power_cuts and rng.chance(0.5) { steps.push(:save) }
+    if has_power_cuts and rng.chance(0.02) { steps.push(:tear(u8(rng.below(200)))) }
     if is_uplink_up and rng.chance(0.03) {
       steps.push(if rng.chance(0.9) { :send } else { :send_current })
     }

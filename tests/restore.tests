@@ -1,4 +1,4 @@
-import particles { Area, Averager, Beam, Hour, NoUsableSave, OutOfOrder, Settings }
+import particles { Area, Averager, Beam, Counts, Hour, Minute, NoUsableSave, OutOfOrder, Settings }
 import ./station { add_range, at, erased, minute_at, saved, settings, waiting }
 
 fn half_hour_saved() -> List<u8> {
@@ -169,3 +169,58 @@ expect "{NoUsableSave { first: :blank, second: :damaged }}"
 
 expect "{NoUsableSave { first: :unknown_version, second: :other_channels }}"
   == "the first area has an unknown version, and the second has another number of channels"
+
+type Pause = Int where -2 <= it <= 70
+
+type Call = add(Pause, [u32; 3], u32, Bool) | wait(Pause) | upload | restart
+
+fn bits_of(counts: Counts<3>) -> List<u64> { counts.channels.map(count => count.bits()) }
+
+fn in_full(hour: Hour<3>) -> Text {
+  minutes = (hour.reported_minutes, hour.good_minutes, hour.capped_minutes)
+  "{hour.serial} {hour.start()} {hour.settings} {minutes} {bits_of(hour.totals)}"
+}
+
+// Returns every answer that the calls get, and all that can be seen after each.
+fn answers(calls: [Call], has_power_cuts: Bool) -> List<Text> {
+  var averager = Averager<3, 2>.new(settings), now = at(6, 0), seen = List<Text>()
+  for call in calls {
+    if has_power_cuts {
+      averager = Averager<3, 2>.restore(saved(edit averager), [], settings).averager
+    }
+
+    match call {
+      :add(pause, counts, flow_ml_per_minute, is_bad) => {
+        now += 29s * pause
+        minute = Minute {
+          start: now,
+          counts,
+          flow_ml_per_minute,
+          flags: if is_bad { 1 } else { 0 },
+        }
+
+        seen.push(
+          match averager.add(minute) {
+            :good(corrected) => "good {bits_of(corrected)}"
+            :capped(corrected) => "capped {bits_of(corrected)}"
+            :dropped => "dropped"
+          } catch refusal {
+            "{refusal}"
+          }
+        )
+      }
+      :wait(pause) => averager.finish_if_over(now + 1m * pause)
+      :upload => if averager.next_upload() is some(hour) { averager.confirm_upload(hour) }
+      :restart => averager.restart()
+    }
+
+    seen.push("{averager.lost_hours()} lost, and {waiting(averager).map(in_full)} wait")
+    if averager.current is some(hour) { seen.push(in_full(hour)) }
+  }
+
+  seen
+}
+
+test "a save and a restore before every call change no bit of any answer" (calls: List<Call>) {
+  expect answers(calls, true) == answers(calls, false)
+}
