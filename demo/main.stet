@@ -1,6 +1,7 @@
 // A station's sampling loop, over a made-up morning. Smoke drifts in after 7:00, the pump fails for
-// part of the next hour, and the uplink is down until 9:30.
-import particles { Averager, Beam, Hour, Minute, Settings }
+// part of the next hour, and the uplink is down until 9:30. The power fails during a save at 7:31,
+// and the station is shut down for five minutes at 10:00.
+import particles { Area, Averager, Beam, Hour, Minute, Settings }
 
 const settings = Settings {
   beam: Beam { transit_ns: 6000, at_flow_ml_per_minute: 1200 },
@@ -21,21 +22,74 @@ fn read_counter(minutes_since_six: Int) -> Minute<3> {
   }
 }
 
-// Stands in for the uplink.
-fn upload(hour: Hour<3>) {
-  summary = if hour.averages() is some(averages) {
-    averages.channels.map(count => count.to_fixed(1)).join(" ")
-  } else {
-    "invalid"
-  }
+// Stands in for two areas of flash. With `fails_after`, the next write stops after that many bytes.
+type Flash { first: List<u8>, second: List<u8>, fails_after: Size? = none }
 
-  Console.print("{hour.start()} {hour.good_minutes} good, {hour.capped_minutes} capped: {summary}")
+fn Flash.erased() -> Flash {
+  area = List.filled(Averager<3, 24>.max_save_size(), u8(0xff))
+  Flash { first: area, second: area }
 }
 
-fn upload_finished_hours(edit averager: Averager<3, 24>) {
-  while averager.next_upload() is some(hour) {
-    upload(hour)
-    averager.confirm_upload(hour)
+// Returns true once all the bytes are safely in the area.
+fn Flash.write(edit self, area: Area, bytes: [u8]) -> Bool {
+  limit = @fails_after.take()
+  written = bytes.first_items(limit else bytes.size)
+  edit cells = if area is :first { @first } else { @second }
+  cells[..written.size].copy_from(written)
+  limit is none
+}
+
+// Stands in for the uplink, and the server behind it.
+type Uplink { is_up: Bool = false, received: List<Hour<3>> = [] }
+
+// Returns true if the server has the hour.
+fn Uplink.send(edit self, hour: Hour<3>) -> Bool {
+  if @is_up { @received.push(hour) }
+  @is_up
+}
+
+type Station { averager: Averager<3, 24>, next_area: Area }
+
+fn Station.boot(flash: Flash) -> Station {
+  restored = Averager<3, 24>.restore(flash.first, flash.second, settings) catch refusal {
+    Log.line("starting anew, since {refusal}")
+    return Station { averager: Averager<3, 24>.new(settings), next_area: :first }
+  }
+
+  Station { averager: restored.averager, next_area: restored.area.other() }
+}
+
+// Returns true if the save is in flash.
+fn Station.save(edit self, edit flash: Flash) -> Bool {
+  var buffer = Averager<3, 24>.save_buffer()
+  size = @averager.save(edit buffer) catch _ { panic("the buffer has room for any save") }
+
+  // After a write that failed, the other area has the only good save, so this one is tried again.
+  if not flash.write(@next_area, buffer[..size]) {
+    Log.line("the save couldn't be written")
+    return false
+  }
+
+  @next_area = @next_area.other()
+  true
+}
+
+// One pass of the sampling loop, which runs even when the counter sends nothing.
+fn Station.step(
+  edit self,
+  minute: Minute<3>?,
+  now: Moment,
+  edit flash: Flash,
+  edit uplink: Uplink,
+) {
+  if minute is some(arrived) { record(edit @averager, arrived, now) }
+  @averager.finish_if_over(now)
+
+  // An hour has to be saved as finished before it's sent. Otherwise a power cut could reopen it,
+  // and the server would get another report under the same serial number.
+  if not @save(edit flash) { return }
+  while @averager.next_upload() is some(hour) and uplink.send(hour) {
+    @averager.confirm_upload(hour)
   }
 }
 
@@ -59,26 +113,40 @@ fn record(edit averager: Averager<3, 24>, minute: Minute<3>, now: Moment) {
   }
 }
 
-fn main() {
-  var averager = Averager<3, 24>.new(settings)
-  for minutes_since_six in 0..240 {
-    minute = read_counter(minutes_since_six)
-
-    // A real station reads its clock.
-    now = minute.start + 1m
-    record(edit averager, minute, now)
-
-    // A real station does this even when the counter sends nothing.
-    averager.finish_if_over(now)
-
-    is_uplink_up = minutes_since_six >= 210
-    if is_uplink_up { upload_finished_hours(edit averager) }
+fn print_report(hour: Hour<3>) {
+  summary = if hour.averages() is some(averages) {
+    averages.channels.map(count => count.to_fixed(1)).join(" ")
+  } else {
+    "invalid"
   }
 
-  // The station is shutting down, so the last hour is finished as it stands.
-  averager.restart()
-  upload_finished_hours(edit averager)
-  if averager.lost_hours() > 0 {
-    Log.line("{averager.lost_hours()} hours were never uploaded")
+  Console.print("{hour.start()} {hour.good_minutes} good, {hour.capped_minutes} capped: {summary}")
+}
+
+fn main() {
+  var flash = Flash.erased(), uplink = Uplink {}
+  var station = Station.boot(flash)
+  for minutes_since_six in 0..240 {
+    minute = read_counter(minutes_since_six)
+    now = minute.start + 1m  // A real station reads its clock.
+    uplink.is_up = minutes_since_six >= 210
+    if minutes_since_six == 90 {
+      // The power fails as this minute is being saved. The counter sends it again afterward.
+      flash.fails_after = 40
+      station.step(minute, now, edit flash, edit uplink)
+      station = Station.boot(flash)
+    }
+
+    station.step(minute, now, edit flash, edit uplink)
+  }
+
+  // Before a shutdown, the station saves. The last hour is finished once it's back.
+  _ = station.save(edit flash)
+  station = Station.boot(flash)
+  station.step(none, six_oclock + 4h + 5m, edit flash, edit uplink)
+
+  for hour in uplink.received { print_report(hour) }
+  if station.averager.lost_hours() > 0 {
+    Log.line("{station.averager.lost_hours()} hours were never uploaded")
   }
 }

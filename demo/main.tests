@@ -88,3 +88,92 @@ test "a clock that's set back costs the minutes that it repeats, or none if that
   hours = hours_from(on_time_between(0, 90) + on_time_between(90 - back, 180 - back))
   expect hours.sum(hour => hour.1) == if back <= 60 { 180 - back } else { 180 }
 }
+
+// The clock may be set back, by enough to restart the averager.
+type Pause = Int where -70 <= it <= 70
+
+// One pass of the loop. A write may fail with the power on, and the power may fail after a write.
+data Pass {
+  pause: Pause,
+  count: u32?,
+  is_uplink_up: Bool,
+  write_fails_after: u8?,
+  is_power_cut: Bool,
+}
+
+// Returns what the server got, up to an hour after the last pass.
+fn received_after(passes: [Pass]) -> List<Hour<3>> {
+  var flash = Flash.erased(), uplink = Uplink {}, now = six_oclock
+  with Log = FakeLog.new() {
+    var station = Station.boot(flash)
+    for pass in passes {
+      now += 1m * pass.pause
+      minute = pass.count.map(count => Minute {
+        ..read_counter(0),
+        start: now - 1m,
+        counts: [count, 0, 0],
+      })
+
+      uplink.is_up = pass.is_uplink_up
+      flash.fails_after = pass.write_fails_after.map(bytes => Size(bytes))
+      station.step(minute, now, edit flash, edit uplink)
+      if pass.is_power_cut { station = Station.boot(flash) }
+    }
+
+    uplink.is_up = true
+    station.step(none, now + 1h, edit flash, edit uplink)
+  }
+
+  uplink.received
+}
+
+fn expect_one_report_per_serial(received: [Hour<3>]) {
+  for a in received {
+    for b in received.filter(hour => hour.serial == a.serial) {
+      expect a.start() == b.start() and a.totals == b.totals
+      expect a.reported_minutes == b.reported_minutes and a.good_minutes == b.good_minutes
+    }
+  }
+}
+
+test "no power cut gives the server two reports under one serial number" (passes: List<Pass>) {
+  expect_one_report_per_serial(received_after(passes))
+}
+
+test "a power cut at any byte of the save that finishes an hour leaves one report of it" {
+  plain = Pass {
+    pause: 1,
+    count: 5,
+    is_uplink_up: true,
+    write_fails_after: none,
+    is_power_cut: false,
+  }
+
+  for bytes in 0..=168 {
+    // The minute of 7:00 finishes the hour. If that's undone, a late minute gets into it.
+    cut = Pass { ..plain, pause: 60, write_fails_after: u8(bytes), is_power_cut: true }
+    received = received_after([plain, cut, Pass { ..plain, pause: -1 }, Pass { ..plain, pause: 2 }])
+    expect received.filter(hour => hour.serial == 0).map(hour => hour.good_minutes)
+      == [if bytes < 168 { 2 } else { 1 }]
+  }
+}
+
+test "a write that fails, and then a power cut in the next, leave the last whole save" {
+  plain = Pass {
+    pause: 1,
+    count: 5,
+    is_uplink_up: true,
+    write_fails_after: none,
+    is_power_cut: false,
+  }
+
+  failed = Pass { ..plain, write_fails_after: 40 }
+  received = received_after([
+    plain,
+    plain,
+    Pass { ..plain, is_power_cut: each(true, false) },
+    failed,
+    Pass { ..failed, is_power_cut: true },
+  ])
+  expect received.map(hour => hour.good_minutes) == [3]
+}
