@@ -1,10 +1,50 @@
 # particles
-Corrects an optical particle counter's counts for coincidence loss, and rolls them into hourly averages for a station to upload. Minutes with fault flags are dropped, and an hour with too few good ones is marked invalid. It's made for a sampling loop: it has a fixed size, uses no heap, reads no clock and does no I/O.
+Corrects an optical particle counter's counts for coincidence loss, and rolls them into hourly averages for a station to upload. Minutes with fault flags are dropped, and an hour with too few good ones is marked invalid. A station can save the averager, and carry on after a power cut. It's made for a sampling loop: it has a fixed size, uses no heap, reads no clock and does no I/O.
 
 Add it to your program with `stet add DIR station/particles`, where DIR is this folder.
 
 ```stet
-import station/particles { Averager, Beam, Minute, Settings }
+import station/particles { Area, Averager, Beam, Hour, Minute, SaveBuffer, Settings }
+
+const settings = Settings {
+  beam: Beam { transit_ns: 6000, at_flow_ml_per_minute: 1200 },
+  disqualifying_flags: particles.laser_fault | particles.flow_fault | particles.saturation,
+  min_good_minutes: 45,
+}
+
+// The counter has 3 size channels, and up to 24 finished hours can wait for upload.
+type Station { averager: Averager<3, 24>, next_area: Area }
+
+fn Station.boot(flash: Flash) -> Station {
+  restored = Averager<3, 24>.restore(flash.first, flash.second, settings) catch refusal {
+    Log.line("starting anew, since {refusal}")
+    return Station { averager: Averager<3, 24>.new(settings), next_area: :first }
+  }
+
+  Station { averager: restored.averager, next_area: restored.area.other() }
+}
+
+// Returns true if the save is in flash. Call it before a shutdown too.
+fn Station.save(edit self, edit flash: Flash) -> Bool {
+  var buffer = Averager<3, 24>.save_buffer()
+  size = @averager.save(edit buffer) catch _ { panic("the buffer has room for any save") }
+
+  // After a write that failed, the other area has the only good save, so this one is tried again.
+  if not flash.write(@next_area, buffer[..size]) { return false }
+  @next_area = @next_area.other()
+  true
+}
+
+// One pass of the sampling loop, which runs even when the counter sends nothing.
+fn Station.step(edit self, minute: Minute<3>?, now: Moment, edit flash: Flash) {
+  if minute is some(arrived) { record(edit @averager, arrived, now) }
+  @averager.finish_if_over(now)
+
+  // An hour has to be saved as finished before it's sent. Otherwise a power cut could reopen it,
+  // and the server would get another report under the same serial number.
+  if not @save(edit flash) { return }
+  while @averager.next_upload() is some(hour) and upload(hour) { @averager.confirm_upload(hour) }
+}
 
 // Adds a minute that arrived when the station's clock said `now`.
 fn record(edit averager: Averager<3, 24>, minute: Minute<3>, now: Moment) {
@@ -26,28 +66,37 @@ fn record(edit averager: Averager<3, 24>, minute: Minute<3>, now: Moment) {
   }
 }
 
-fn main() {
-  // The counter has 3 size channels, and up to 24 finished hours can wait for upload.
-  var averager = Averager<3, 24>.new(Settings {
-    beam: Beam { transit_ns: 6000, at_flow_ml_per_minute: 1200 },
-    disqualifying_flags: particles.laser_fault | particles.flow_fault | particles.saturation,
-    min_good_minutes: 45,
-  })
+// Stands in for the station's two areas of flash.
+type Flash { first: SaveBuffer<3, 24>, second: SaveBuffer<3, 24> }
 
+// Returns true once all the bytes are safely in the area.
+fn Flash.write(edit self, area: Area, bytes: [u8]) -> Bool {
+  edit cells = if area is :first { @first } else { @second }
+  cells[..bytes.size].copy_from(bytes)
+  true
+}
+
+// Stands in for the uplink. Returns true if the server has the hour.
+fn upload(hour: Hour<3>) -> Bool {
+  fine = hour.averages().map(averages => averages.channels[0].to_fixed(1)) else "invalid"
+  Console.print("{hour.start()}: {fine}, with {hour.capped_minutes} minutes capped")
+  true
+}
+
+fn main() {
+  blank = Averager<3, 24>.save_buffer()
+  var flash = Flash { first: blank, second: blank }
+  var station = Station.boot(flash)
   for number in 0..=60 {
+    if number == 30 { station = Station.boot(flash) }  // The power is cut at half past.
+
     start = Moment.from_seconds(1_799_301_600) + 1m * number
     minute = Minute { start, counts: [24_000, 900, 3], flow_ml_per_minute: 1200, flags: 0 }
-    record(edit averager, minute, start + 1m)  // A real station reads its clock.
-
-    if averager.next_upload() is some(hour) {
-      fine = hour.averages().map(averages => averages.channels[0].to_fixed(1)) else "invalid"
-      Console.print("{hour.start()}: {fine}, with {hour.capped_minutes} minutes capped")
-      averager.confirm_upload(hour)
-    }
+    station.step(minute, start + 1m, edit flash)  // A real station reads its clock.
   }
 }
 ```
-That prints `2027-01-07T06:00:00.000Z: 24060.0, with 0 minutes capped`. demo/main.stet has a morning with smoke, a pump failure and an uplink that's down. Build it with `stet build demo/main.stet -o tmp/demo`.
+That prints `2027-01-07T06:00:00.000Z: 24060.0, with 0 minutes capped`. demo/main.stet has a morning with smoke, a pump failure, an uplink that's down, a power cut and a shutdown. Build it with `stet build demo/main.stet -o tmp/demo`.
 
 ## Calls
 | Call | What it does |
@@ -57,13 +106,62 @@ That prints `2027-01-07T06:00:00.000Z: 24060.0, with 0 minutes capped`. demo/mai
 | `confirm_upload(hour)` | Forgets that hour, if it's still the oldest. Call it once the upload has succeeded. |
 | `lost_hours()` | Counts the hours that were pushed out, oldest first, because too many were waiting. |
 | `finish_if_over(now)` | Finishes the current hour if it ended at least a minute ago. Call it on a timer, in case the counter goes silent. |
-| `restart()` | Finishes the current hour as it stands, and accepts any time next. Call it before a shutdown, or when the clock is set back. Don't call it just because a minute was refused: that splits the hour, and lets repeats in. |
+| `restart()` | Finishes the current hour as it stands, and accepts any time next. Call it when the clock is set back. Don't call it before a shutdown, or just because a minute was refused: that splits the hour, and lets repeats in. |
+| `save(edit buffer)` | Writes a save at the start of the buffer, and returns how many bytes it used. If they don't fit, it fails with `BufferTooSmall`, and changes nothing. |
+| `Averager<n, capacity>.max_save_size()` | Returns the most bytes that a save can need. `save_buffer()` returns an array of that size, a `SaveBuffer<n, capacity>`. |
+| `Averager<n, capacity>.restore(first, second, settings)` | Returns the `averager` from the later of the two areas' usable saves, and the `area` that held it. If there's none, it fails with `NoUsableSave`, whose `first` and `second` are each `:blank`, `:damaged`, `:unknown_version` or `:other_channels`. |
 
 An `Hour` has `start()`, `is_valid()`, `averages()`, `serial`, `totals`, `good_minutes`, `capped_minutes` and `reported_minutes`. Averages are corrected counts per good minute, and an invalid hour has none. Totals and averages are `Counts`, which can be added and scaled channel by channel. A counter that drifts against the clock can give an hour 59 or 61 minutes. The hour that's being filled is `averager.current`.
 
 The averager trusts the times that it's given. So put `start` and `now` on the same clock, and keep out minutes from the future, as `record` does.
 
-The averager is a plain value with no lock, and it saves nothing. If another task does the uploading, hand it the `Hour`, and confirm it from the sampling loop.
+The averager is a plain value with no lock. If another task does the uploading, hand it the `Hour`, and confirm it from the sampling loop.
+
+## Power cuts
+Write saves to two areas of flash in turn, beginning with the one that `restore` didn't use. Move on to the other area only when a write has succeeded.
+
+**Upload an hour only after a save in which it's finished has been written.** The example saves on every pass. To spare the flash you can save less often, so long as you keep to that order.
+
+- Minutes that were added since the save are gone, and are accepted if they're sent again. An hour that was confirmed since is offered again, so the server may get the same report twice.
+- The waiting hours, and the one being filled, keep the settings that they began with. Those given to `restore` apply from the next hour that begins.
+- If more hours wait than now fit, the oldest are pushed out and counted as lost.
+- Saves are ordered by a number that the averager counts up, so call `save` on the averager itself, and not on a copy. A new averager counts from the start again. If you begin one while an area still has a usable save, erase both areas first.
+
+### The layout of a save
+Numbers are little-endian. Times are in microseconds from the start of 1970, and -2^60 stands for none. A save with h hours of n channels takes 72 + h × (24 + 8n) bytes, which is 352 for 32 channels and no hour waiting. Bytes after its end are ignored.
+
+| Offset | Type | Field |
+|-|-|-|
+| 0 | u32 | The format's version, which is 1 |
+| 4 | u64 | The save's size in bytes, including the checksum |
+| 12 | u32 | The number of channels |
+| 16 | u64 | The save's number, from 1. The later of two is the one that's ahead by less than 2^63, counting around. |
+| 24 | i64 | When the next minute should start, going by those since the last restart |
+| 32 | i64 | The end of the last hour that `finish_if_over` has finished since then |
+| 40 | u64 | The serial number of the hour being filled, or else of the next. Those of the waiting hours lead up to it. |
+| 48 | u64 | The number of lost hours |
+| 56 | u64 | The number of waiting hours |
+| 64 | u32 | 1 if an hour is being filled, and otherwise 0 |
+| 68 | | The waiting hours from the oldest on, and then the one being filled |
+| size - 4 | u32 | The CRC-32 of all the bytes before it, as in gzip |
+
+| Offset in an hour | Type | Field |
+|-|-|-|
+| 0 | i64 | The number of whole hours from the start of 1970 to this one |
+| 8, 12 | u32 | Its beam's `transit_ns` and `at_flow_ml_per_minute` |
+| 16 | u32 | Its `disqualifying_flags` |
+| 20 | u8 | Its `min_good_minutes` |
+| 21, 22, 23 | u8 | Its reported, good and capped minutes |
+| 24 | n × f64 | Its totals, in IEEE 754 |
+
+The averager's own settings aren't there, since `restore` is given today's. Any later version has to keep the version, the size and the checksum in their places, so that it can be told from damage.
+
+Even with a right checksum, a save is damaged if it has any of these:
+- a size that doesn't match its hours, or settings that aren't allowed
+- an hour with no minutes or over 62, more good ones than reported, or more capped than good
+- a total that's negative, NaN, between 0 and 1, or above 1.2e10 for each good minute
+- an hour outside the range of a `Moment`, or times that don't fit each other or the hour being filled
+- more lost and waiting hours than serial numbers used, or 2^63 or more of those
 
 ## The correction
 A particle is counted only if the beam is empty when it arrives, so `raw = true × exp(-true × transit time / 1 minute)`. That's solved for the sum of all the channels, and each is scaled by the same factor. `Beam` gives the transit time at one flow, and it's scaled to each minute's flow, since half the flow takes twice as long. With no flow meter, pass the `Beam`'s flow each minute. Give each channel its own size range, and not a cumulative count.
