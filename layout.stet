@@ -44,12 +44,24 @@ pub fn Header.hours(self) -> Int {
 fn hour_size<n>() -> Int { 24 + 8 * n }
 
 // Where an hour's bytes begin. The oldest has index 0.
-fn hour_offset<n>(index: Int) -> Int { header_size + index * hour_size<n>() }
+fn hour_offset<n>(index: Int) -> Int {
+  proved require 0 <= index * hour_size<n>() <= 1 << 60
 
-pub fn save_size<n>(hours: Int) -> Int { hour_offset<n>(hours) + checksum_size }
+  header_size + index * hour_size<n>()
+}
+
+pub fn save_size<n>(hours: Int) -> Int {
+  proved require 0 <= hours * hour_size<n>() <= 1 << 60
+
+  hour_offset<n>(hours) + checksum_size
+}
+
+pub spec fn has_room<n>(save: [u8], hours: Int) -> Bool {
+  header_size + hours * hour_size<n>() + checksum_size <= save.size
+}
 
 pub fn write_header<n>(edit save: [u8], header: Header) {
-  proved require save.size == save_size<n>(header.hours())
+  proved require save.size >= header_size
 
   save.store_le32(0, version)
   save.store_le64(4, u64(save.size))
@@ -65,7 +77,7 @@ pub fn write_header<n>(edit save: [u8], header: Header) {
 
 // An hour's serial number isn't written, since it follows from its place.
 pub fn write_hour<n>(edit save: [u8], index: Size, held: Hour<n>) {
-  proved require save_size<n>(index + 1) <= save.size
+  proved require has_room<n>(save, index + 1)
 
   at = hour_offset<n>(index)
   save.store_le64(at, u64.wrap(held.number))
@@ -114,7 +126,7 @@ pub fn read_header<n>(save: [u8]) -> Header? {
 
   waiting = save.load_le64(56)
   filling = save.load_le32(64)
-  if waiting > u64(save.size) or filling > 1 { return none }
+  if waiting > u64(save.size / hour_size<n>()) or filling > 1 { return none }
   header = Header {
     save_number: save.load_le64(16),
     next_start: Int.wrap(save.load_le64(24)),
@@ -130,7 +142,7 @@ pub fn read_header<n>(save: [u8]) -> Header? {
 
 // Returns none if the hour's figures are impossible.
 pub fn read_hour<n>(save: [u8], index: Size, serial: u64) -> Hour<n>? {
-  proved require save_size<n>(index + 1) <= save.size
+  proved require has_room<n>(save, index + 1)
 
   at = hour_offset<n>(index)
   settings = Settings {

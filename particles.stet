@@ -327,8 +327,6 @@ pub fn Averager.save_buffer<n, capacity>() -> SaveBuffer<n, capacity> {
   claim terminates
   claim never panics
 
-  claim result.size == Averager<n, capacity>.max_save_size()
-
   [0; 72 + (capacity + 1) * (24 + 8 * n)]
 }
 
@@ -339,6 +337,15 @@ pub fn Averager.save<n, capacity>(edit self, edit buffer: [u8]) -> Size fails Bu
   claim never frees
   claim terminates
   claim never panics
+
+  claim fails == (buffer.size < layout.save_size<n>((old self).header().hours()))
+  claim if buffer.size >= Averager<n, capacity>.max_save_size() { succeeds }
+  claim if fails { identical(self, old self) and buffer == old buffer }
+  claim if succeeds {
+    result == 72 + (24 + 8 * n) * (@finished.size + if @current is none { 0 } else { 1 })
+      and buffer[result..] == (old buffer)[result..]
+      and identical(self, Averager { ..old self, save_number: old @save_number +% 1 })
+  }
 
   header = Header { ..@header(), save_number: @save_number +% 1 }
   size = layout.save_size<n>(header.hours())
@@ -399,7 +406,13 @@ fn Averager.read<n, capacity>(area: [u8], settings: Settings) -> Averager<n, cap
 
   var finished = Backlog<Hour<n>, capacity>.new(header.lost)
   for index in 0..header.waiting {
-    serial = header.next_serial -% u64(header.waiting - index)
+    invariant finished.lost + finished.size == header.lost + index
+    invariant every at in 0..finished.size {
+      finished.get(at) is some(held)
+        and held.serial == header.next_serial - (header.waiting - index) - (finished.size - at)
+    }
+
+    serial = header.next_serial - u64(header.waiting - index)
     finished.push(read_held_hour<n>(save, index, serial))
   }
 
@@ -421,7 +434,11 @@ fn Averager.read<n, capacity>(area: [u8], settings: Settings) -> Averager<n, cap
 }
 
 fn read_held_hour<n>(save: [u8], index: Size, serial: u64) -> Hour<n> fails Unusable {
-  proved require layout.save_size<n>(index + 1) <= save.size
+  proved require layout.has_room<n>(save, index + 1)
+
+  claim if succeeds {
+    could_be_held(result) and result.serial == serial and result.history.size == 0
+  }
 
   held = layout.read_hour<n>(save, index, serial) else fail :damaged
   if not could_be_held(held) { fail :damaged }
@@ -460,6 +477,8 @@ fn is_end_of_hour(micros: Int) -> Bool {
 
 // Whether the next minute could be due then, after at least this many in the hour from `start`.
 fn could_be_due(next_start: Int, start: Int, minutes: Int) -> Bool {
+  proved require long_ago <= start <= -long_ago and 0 <= minutes <= 62
+
   start + shortest_minute_micros * minutes - 29_000_000 <= next_start
     and next_start < start + hour_micros + shortest_minute_micros
 }

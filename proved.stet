@@ -30,6 +30,10 @@ fn call_everything<n, room>(settings: Settings, now: Moment) {
   averager.finish_if_over(now)
   averager.restart()
   _ = averager.lost_hours()
+  var buffer = Averager<n, room>.save_buffer()
+  _ = Averager<n, room>.max_save_size()
+  _ = averager.save(edit buffer) catch _ {}
+  _ = Averager<n, room>.restore(buffer, buffer, settings).area.other() catch _ {}
   hour = averager.next_upload() else return
   _ = (hour.start(), hour.is_valid(), hour.averages())
   _ = (hour.totals + Counts<n>.zero()) * 0.5
