@@ -62,6 +62,9 @@ pub type Hour<n> {
     0.0 <= @totals.channels[channel] <= 1.2e10 * F64(@good_minutes)
   }
 
+  // So restoring never takes a real total for an impossible one.
+  claim every channel in 0..n { is_possible_total(@totals.channels[channel], @good_minutes) }
+
 internal fn Hour.new<n>(number: Int, settings: Settings, serial: u64 = 0) -> Hour<n> {
   claim result.number == number and result.settings == settings and result.serial == serial
   claim result.history.size == 0 and result.carries_nothing()
@@ -108,6 +111,13 @@ fn is_possible_total(total: F64, good_minutes: Int) -> Bool {
   total.bits() == 0 or 1.0 <= total <= 1.2e10 * F64(good_minutes)
 }
 
+proof fn total_stays_possible(total: F64, good_minutes: Int, raw: u32, corrected: F64) {
+  require 0 <= good_minutes < max_minutes, is_possible_total(total, good_minutes)
+  require F64(raw) <= corrected <= 2.72 * F64(raw)
+
+  claim is_possible_total(total + corrected, good_minutes + 1)
+}
+
 internal fn Hour.add<n>(edit self, minute: Minute<n>) -> Outcome<n> {
   require @reported_minutes < max_minutes
   proved require @reported_minutes < max_minutes
@@ -127,6 +137,20 @@ internal fn Hour.add<n>(edit self, minute: Minute<n>) -> Outcome<n> {
   if (minute.flags & @settings.disqualifying_flags) != 0 { return :dropped }
 
   correction = @settings.beam.correct(minute.counts, minute.flow_ml_per_minute)
+  prove every channel in 0..n {
+    is_possible_total(
+      @totals.channels[channel] + correction.counts.channels[channel],
+      @good_minutes + 1,
+    )
+  } by {
+    total_stays_possible(
+      @totals.channels[channel],
+      @good_minutes,
+      minute.counts[channel],
+      correction.counts.channels[channel],
+    )
+  }
+
   @good_minutes += 1
   @totals += correction.counts
   if not correction.is_capped { return :good(correction.counts) }

@@ -119,6 +119,12 @@ pub type Averager<n, capacity> {
     @finished.get(at) is some(waiting) and @age_of(waiting) == @finished.size - at
   }
 
+  // Restoring never takes a real averager's times or hours for impossible ones.
+  claim are_possible_times(@next_start, @closed_until, @current)
+  claim every at in 0..@finished.size {
+    @finished.get(at) is some(waiting) and could_be_held(waiting)
+  }
+
 // In microseconds from 1970, this is far earlier than any Moment.
 const long_ago = -(1 << 60)
 
@@ -209,7 +215,10 @@ pub fn Averager.add<n, capacity>(edit self, minute: Minute<n>) -> Outcome<n> fai
   if minutes_late < 0 { fail OutOfOrder { behind: 1m * -minutes_late } }
 
   this_hour = minute_number(minute.start).floor_div(60)
-  if @current?.number != this_hour { @finish_hour() }
+  if @current?.number != this_hour {
+    finish_hour(edit @current, edit @finished, edit @next_serial)
+  }
+
   var open = @current else Hour<n>.new(this_hour, @settings, @next_serial)
   outcome = open.add(minute)
   @current = open
@@ -237,7 +246,7 @@ pub fn Averager.finish_if_over<n, capacity>(edit self, now: Moment) {
 
   end = 60 * ((@current?.number else return) + 1) * minute_micros
   if now.micros() < end + minute_micros { return }
-  @finish_hour()
+  finish_hour(edit @current, edit @finished, edit @next_serial)
   @closed_until = end
 }
 
@@ -252,19 +261,27 @@ pub fn Averager.restart<n, capacity>(edit self) {
   claim @settings == old @settings and @current is none and @has_kept_hour_of(old self)
   claim every start: Moment { not @is_past(start) }
 
-  @finish_hour()
+  finish_hour(edit @current, edit @finished, edit @next_serial)
   @next_start = long_ago
   @closed_until = long_ago
 }
 
-fn Averager.finish_hour<n, capacity>(edit self) {
-  claim @current is none and @has_kept_hour_of(old self)
-  claim @settings == old @settings
-  claim @next_start == old @next_start and @closed_until == old @closed_until
+// It takes the fields, since an averager's times only make sense again once its caller is done.
+fn finish_hour<n, capacity>(
+  edit current: Hour<n>?,
+  edit finished: Backlog<Hour<n>, capacity>,
+  edit next_serial: u64,
+) {
+  claim current is none
+  claim if old current is some(open) {
+    finished.is_after_push(old finished, open) and next_serial == old next_serial +% 1
+  } else {
+    identical(finished, old finished) and next_serial == old next_serial
+  }
 
-  open = @current.take() else return
-  @finished.push(open)
-  @next_serial = @next_serial +% 1
+  open = current.take() else return
+  finished.push(open)
+  next_serial = next_serial +% 1
 }
 
 // Returns the oldest finished hour whose upload hasn't been confirmed, whether it's valid or not.
@@ -409,6 +426,7 @@ fn Averager.read<n, capacity>(area: [u8], settings: Settings) -> Averager<n, cap
     invariant finished.lost + finished.size == header.lost + index
     invariant every at in 0..finished.size {
       finished.get(at) is some(held)
+        and could_be_held(held)
         and held.serial == header.next_serial - (header.waiting - index) - (finished.size - at)
     }
 
@@ -557,4 +575,9 @@ pub spec fn Averager.hour_aged<n, capacity>(self, age: Int) -> Hour<n>? {
   } else {
     none
   }
+}
+
+// Whether the averager has finished at most this many hours, and no more are lost or waiting.
+pub spec fn Averager.has_finished_at_most<n, capacity>(self, hours: Int) -> Bool {
+  @finished.lost + @finished.size <= @next_serial <= hours
 }

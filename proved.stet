@@ -6,7 +6,12 @@ import ./particles { Averager, Counts, Hour, Minute, Settings }
 const channels = 32
 const capacity = 168
 
-pub type Call = add(Minute<channels>) | finish_if_over(Moment) | restart | confirm(Hour<channels>)
+pub type Call =
+  | add(Minute<channels>)
+  | finish_if_over(Moment)
+  | restart
+  | confirm(Hour<channels>)
+  | save
 
 // The package is generic, so a claim is only checked for the sizes that its function is called
 // with.
@@ -75,6 +80,10 @@ fn make(edit averager: Averager<channels, capacity>, call: Call) {
     :finish_if_over(now) => averager.finish_if_over(now)
     :restart => averager.restart()
     :confirm(hour) => averager.confirm_upload(hour)
+    :save => {
+      var buffer = Averager<channels, capacity>.save_buffer()
+      _ = averager.save(edit buffer) catch _ { return }
+    }
   }
 }
 
@@ -177,4 +186,18 @@ pub fn hour_of(edit averager: Averager<channels, capacity>, minute: Minute<chann
 
   _ = averager.add(minute) catch _ { return none }
   averager.current?.start()
+}
+
+// A call finishes at most one hour. So it takes 2^63 of them, from a new averager on, before
+// restoring finds its counts of hours impossible.
+pub fn count_hours(edit averager: Averager<channels, capacity>, hours: Int, calls: [Call]) {
+  proved require averager.has_finished_at_most(hours) and hours + calls.size < 1 << 63
+
+  claim averager.has_finished_at_most(hours + calls.size)
+
+  for done, call in calls {
+    invariant averager.has_finished_at_most(hours + done)
+
+    make(edit averager, call)
+  }
 }
