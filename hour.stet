@@ -90,6 +90,18 @@ internal fn Hour.restored<n>(
   serial: u64,
   tally: Tally<n>,
 ) -> Hour<n>? {
+  claim if result is some(restored) {
+    restored.number == number
+      and restored.settings == settings
+      and restored.serial == serial
+      and identical(restored.tally(), tally)
+      and restored.history.size == 0
+  }
+
+  claim every real: Hour<n> {
+    if identical(real.tally(), tally) { result is not none }
+  }
+
   Tally { reported_minutes, good_minutes, capped_minutes, totals } = tally
   if not (0 <= capped_minutes <= good_minutes <= reported_minutes <= max_minutes) { return none }
   if not totals.channels.all(total => is_possible_total(total, good_minutes)) { return none }
@@ -244,6 +256,23 @@ pub spec fn good_total<n>(
   earlier = good_total(from, minutes[..minutes.size - 1], settings, channel)
   if not is_good(last, settings) { return earlier }
   earlier + settings.beam.correct(last.counts, last.flow_ml_per_minute).counts.channels[channel]
+}
+
+pub spec fn Hour.tally<n>(self) -> Tally<n> {
+  Tally {
+    reported_minutes: @reported_minutes,
+    good_minutes: @good_minutes,
+    capped_minutes: @capped_minutes,
+    totals: @totals,
+  }
+}
+
+// Whether the two are the same to the last bit, in all that a program can see.
+pub spec fn Hour.is_twin_of<n>(self, other: Hour<n>) -> Bool {
+  @number == other.number
+    and @settings == other.settings
+    and @serial == other.serial
+    and identical(@tally(), other.tally())
 }
 
 // Whether all of the hour's minutes are in its history.

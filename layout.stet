@@ -56,60 +56,87 @@ pub fn save_size<n>(hours: Int) -> Int {
   hour_offset<n>(hours) + checksum_size
 }
 
-pub spec fn has_room<n>(save: [u8], hours: Int) -> Bool {
-  header_size + hours * hour_size<n>() + checksum_size <= save.size
-}
+pub fn write_header<n>(edit area: [u8], header: Header) {
+  proved require has_room<n>(area, header.hours())
 
-pub fn write_header<n>(edit save: [u8], header: Header) {
-  proved require save.size >= header_size
+  claim holds_header<n>(area, header)
+  claim every at in header_size..area.size { area[at] == (old area)[at] }
 
-  save.store_le32(0, version)
-  save.store_le64(4, u64(save.size))
-  save.store_le32(12, u32(n))
-  save.store_le64(16, header.save_number)
-  save.store_le64(24, u64.wrap(header.next_start))
-  save.store_le64(32, u64.wrap(header.closed_until))
-  save.store_le64(40, header.next_serial)
-  save.store_le64(48, header.lost)
-  save.store_le64(56, u64(header.waiting))
-  save.store_le32(64, if header.is_filling { 1 } else { 0 })
+  area.store_le32(0, version)
+  area.store_le64(4, u64(save_size<n>(header.hours())))
+  area.store_le32(12, u32(n))
+  area.store_le64(16, header.save_number)
+  area.store_le64(24, u64.wrap(header.next_start))
+  area.store_le64(32, u64.wrap(header.closed_until))
+  area.store_le64(40, header.next_serial)
+  area.store_le64(48, header.lost)
+  area.store_le64(56, u64(header.waiting))
+  area.store_le32(64, if header.is_filling { 1 } else { 0 })
 }
 
 // An hour's serial number isn't written, since it follows from its place.
-pub fn write_hour<n>(edit save: [u8], index: Size, held: Hour<n>) {
-  proved require has_room<n>(save, index + 1)
+pub fn write_hour<n>(edit area: [u8], index: Size, held: Hour<n>) {
+  proved require has_room<n>(area, index + 1)
+
+  claim holds_hour(area, index, held)
+  claim area[..hour_offset<n>(index)] == (old area)[..hour_offset<n>(index)]
+  claim every at in hour_offset<n>(index + 1)..area.size { area[at] == (old area)[at] }
 
   at = hour_offset<n>(index)
-  save.store_le64(at, u64.wrap(held.number))
-  save.store_le32(at + 8, held.settings.beam.transit_ns)
-  save.store_le32(at + 12, held.settings.beam.at_flow_ml_per_minute)
-  save.store_le32(at + 16, held.settings.disqualifying_flags)
-  save[at + 20] = u8(held.settings.min_good_minutes)
-  save[at + 21] = u8(held.reported_minutes)
-  save[at + 22] = u8(held.good_minutes)
-  save[at + 23] = u8(held.capped_minutes)
   for channel in 0..n {
-    save.store_le64(at + 24 + 8 * channel, held.totals.channels[channel].bits())
+    invariant every done in 0..channel {
+      area.load_le64(at + 24 + 8 * done) == held.totals.channels[done].bits()
+    }
+
+    invariant every other in 0..area.size {
+      if other < at or other >= at + hour_size<n>() { area[other] == (old area)[other] }
+    }
+
+    area.store_le64(at + 24 + 8 * channel, held.totals.channels[channel].bits())
   }
+
+  area.store_le64(at, u64.wrap(held.number))
+  area.store_le32(at + 8, held.settings.beam.transit_ns)
+  area.store_le32(at + 12, held.settings.beam.at_flow_ml_per_minute)
+  area.store_le32(at + 16, held.settings.disqualifying_flags)
+  area[at + 20] = u8(held.settings.min_good_minutes)
+  area[at + 21] = u8(held.reported_minutes)
+  area[at + 22] = u8(held.good_minutes)
+  area[at + 23] = u8(held.capped_minutes)
 }
 
-pub fn write_checksum(edit save: [u8]) {
-  proved require save.size >= checksum_size
+pub fn write_checksum<n>(edit area: [u8], hours: Size) {
+  proved require has_room<n>(area, hours)
 
-  end = save.size - checksum_size
-  checksum = crc.crc32(0, save[..end])
-  save.store_le32(end, checksum)
+  claim holds_checksum<n>(area, hours)
+  claim area[..hour_offset<n>(hours)] == (old area)[..hour_offset<n>(hours)]
+  claim every at in save_size<n>(hours)..area.size { area[at] == (old area)[at] }
+
+  end = hour_offset<n>(hours)
+  checksum = crc.crc32(0, area[..end])
+  area.store_le32(end, checksum)
 }
 
 // What the area gives as its save's number, which means nothing unless the save is usable.
 pub fn save_number(area: [u8]) -> u64 { area.le64(16) else 0 }
 
-// Returns the save at the start of the area, if it's whole and has this version and n channels.
-pub fn find_save<n>(area: [u8]) -> [u8] fails Unusable {
+// Reads the header of the save at the start of the area, if that's whole, and has this version and
+// n channels.
+pub fn read_header<n>(area: [u8]) -> Header fails Unusable {
+  claim if succeeds {
+    holds_header<n>(area, result) and holds_checksum<n>(area, result.hours())
+  }
+
+  claim every header: Header {
+    if holds_header<n>(area, header) and holds_checksum<n>(area, header.hours()) {
+      succeeds and result == header
+    }
+  }
+
   if area.all(byte => byte == 0x00) or area.all(byte => byte == 0xff) { fail :blank }
 
   // Every version has its size and its checksum in the same places. They're tested first, so that
-  // damage to the next two fields isn't taken for another kind of save.
+  // damage to the version or the channels isn't taken for another kind of save.
   size = area.le64(4) else fail :damaged
   if not (12 + checksum_size <= size <= u64(area.size)) { fail :damaged }
   end = Int(size) - checksum_size
@@ -117,52 +144,115 @@ pub fn find_save<n>(area: [u8]) -> [u8] fails Unusable {
   if area.load_le32(0) != version { fail :unknown_version }
   if end < header_size { fail :damaged }
   if area.load_le32(12) != n { fail :other_channels }
-  area[..Int(size)]
-}
 
-// Returns none unless the save has room for just the hours that its header gives.
-pub fn read_header<n>(save: [u8]) -> Header? {
-  proved require save.size >= header_size
-
-  waiting = save.load_le64(56)
-  filling = save.load_le32(64)
-  if waiting > u64(save.size / hour_size<n>()) or filling > 1 { return none }
+  waiting = area.load_le64(56)
+  filling = area.load_le32(64)
+  if waiting > u64(end / hour_size<n>()) or filling > 1 { fail :damaged }
   header = Header {
-    save_number: save.load_le64(16),
-    next_start: Int.wrap(save.load_le64(24)),
-    closed_until: Int.wrap(save.load_le64(32)),
-    next_serial: save.load_le64(40),
-    lost: save.load_le64(48),
+    save_number: area.load_le64(16),
+    next_start: Int.wrap(area.load_le64(24)),
+    closed_until: Int.wrap(area.load_le64(32)),
+    next_serial: area.load_le64(40),
+    lost: area.load_le64(48),
     waiting: Int(waiting),
     is_filling: filling == 1,
   }
 
-  if save.size == save_size<n>(header.hours()) { header } else { none }
+  if size != save_size<n>(header.hours()) { fail :damaged }
+  header
 }
 
 // Returns none if the hour's figures are impossible.
-pub fn read_hour<n>(save: [u8], index: Size, serial: u64) -> Hour<n>? {
-  proved require has_room<n>(save, index + 1)
+pub fn read_hour<n>(area: [u8], index: Size, serial: u64) -> Hour<n>? {
+  proved require has_room<n>(area, index + 1)
+
+  claim if result is some(restored) {
+    restored.serial == serial and restored.history.size == 0 and holds_hour(area, index, restored)
+  }
+
+  claim every held: Hour<n> {
+    if holds_hour(area, index, held) and held.serial == serial {
+      result is some(restored) and restored.is_twin_of(held)
+    }
+  }
 
   at = hour_offset<n>(index)
   settings = Settings {
     beam: Beam {
-      transit_ns: try Positive.of(save.load_le32(at + 8)),
-      at_flow_ml_per_minute: try Positive.of(save.load_le32(at + 12)),
+      transit_ns: try Positive.of(area.load_le32(at + 8)),
+      at_flow_ml_per_minute: try Positive.of(area.load_le32(at + 12)),
     },
-    disqualifying_flags: save.load_le32(at + 16),
-    min_good_minutes: try MinGoodMinutes.of(Int(save[at + 20])),
+    disqualifying_flags: area.load_le32(at + 16),
+    min_good_minutes: try MinGoodMinutes.of(Int(area[at + 20])),
   }
 
   var channels = [0.0; n]
   for channel in 0..n {
-    channels[channel] = F64.from_bits(save.load_le64(at + 24 + 8 * channel))
+    channels[channel] = F64.from_bits(area.load_le64(at + 24 + 8 * channel))
   }
 
-  Hour.restored(Int.wrap(save.load_le64(at)), settings, serial, Tally {
-    reported_minutes: Int(save[at + 21]),
-    good_minutes: Int(save[at + 22]),
-    capped_minutes: Int(save[at + 23]),
+  Hour.restored(Int.wrap(area.load_le64(at)), settings, serial, Tally {
+    reported_minutes: Int(area[at + 21]),
+    good_minutes: Int(area[at + 22]),
+    capped_minutes: Int(area[at + 23]),
     totals: Counts { channels },
   })
+}
+
+// ## The layout, for claims
+
+pub spec fn end_of_hours<n>(hours: Int) -> Int { header_size + hours * (24 + 8 * n) }
+
+pub spec fn has_room<n>(area: [u8], hours: Int) -> Bool {
+  0 <= hours and end_of_hours<n>(hours) + checksum_size <= area.size
+}
+
+pub spec fn holds_header<n>(area: [u8], header: Header) -> Bool {
+  has_room<n>(area, header.hours())
+    and area.load_le32(0) == version
+    and area.load_le64(4) == end_of_hours<n>(header.hours()) + checksum_size
+    and area.load_le32(12) == n
+    and area.load_le64(16) == header.save_number
+    and Int.wrap(area.load_le64(24)) == header.next_start
+    and Int.wrap(area.load_le64(32)) == header.closed_until
+    and area.load_le64(40) == header.next_serial
+    and area.load_le64(48) == header.lost
+    and area.load_le64(56) == header.waiting
+    and area.load_le32(64) == if header.is_filling { 1 } else { 0 }
+}
+
+pub spec fn holds_hour<n>(area: [u8], index: Int, held: Hour<n>) -> Bool {
+  at = end_of_hours<n>(index)
+  0 <= index
+    and has_room<n>(area, index + 1)
+    and Int.wrap(area.load_le64(at)) == held.number
+    and area.load_le32(at + 8) == held.settings.beam.transit_ns
+    and area.load_le32(at + 12) == held.settings.beam.at_flow_ml_per_minute
+    and area.load_le32(at + 16) == held.settings.disqualifying_flags
+    and area[at + 20] == held.settings.min_good_minutes
+    and area[at + 21] == held.reported_minutes
+    and area[at + 22] == held.good_minutes
+    and area[at + 23] == held.capped_minutes
+    and every channel in 0..n {
+      identical(F64.from_bits(area.load_le64(at + 24 + 8 * channel)), held.totals.channels[channel])
+    }
+}
+
+pub spec fn holds_checksum<n>(area: [u8], hours: Int) -> Bool {
+  end = end_of_hours<n>(hours)
+  has_room<n>(area, hours) and area.load_le32(end) == crc.crc32_of(0, area[..end])
+}
+
+// The header and each hour depend on no byte that comes after them.
+pub proof fn later_bytes_are_ignored<n>(a: [u8], b: [u8], hours: Int) {
+  require has_room<n>(a, hours), has_room<n>(b, hours)
+  require a[..end_of_hours<n>(hours)] == b[..end_of_hours<n>(hours)]
+
+  claim every header: Header {
+    if holds_header<n>(a, header) and has_room<n>(b, header.hours()) { holds_header<n>(b, header) }
+  }
+
+  claim every index: Int, held: Hour<n> {
+    if index < hours and holds_hour(a, index, held) { holds_hour(b, index, held) }
+  }
 }

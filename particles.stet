@@ -364,17 +364,25 @@ pub fn Averager.save<n, capacity>(edit self, edit buffer: [u8]) -> Size fails Bu
       and identical(self, Averager { ..old self, save_number: old @save_number +% 1 })
   }
 
+  claim if succeeds { @is_saved_in(buffer) }
+
   header = Header { ..@header(), save_number: @save_number +% 1 }
   size = layout.save_size<n>(header.hours())
   if size > buffer.size { fail BufferTooSmall { needed: size } }
 
-  edit save = buffer[..size]
-  layout.write_header<n>(edit save, header)
+  layout.write_header<n>(edit buffer, header)
   for index in 0..header.hours() {
-    if @held_hour(index) is some(held) { layout.write_hour(edit save, index, held) }
+    invariant layout.holds_header<n>(buffer, header) and @has_hours_in(buffer, index)
+    invariant every at in size..buffer.size { buffer[at] == (old buffer)[at] }
+
+    spec before = buffer
+    if @held_hour(index) is some(held) { layout.write_hour(edit buffer, index, held) }
+    proof layout.later_bytes_are_ignored<n>(before, buffer, index)
   }
 
-  layout.write_checksum(edit save)
+  spec unsealed = buffer
+  layout.write_checksum<n>(edit buffer, header.hours())
+  proof layout.later_bytes_are_ignored<n>(unsealed, buffer, header.hours())
   @save_number = header.save_number
   size
 }
@@ -417,8 +425,7 @@ fn Averager.read<n, capacity>(area: [u8], settings: Settings) -> Averager<n, cap
     fails Unusable {
   require capacity > 0
 
-  save = layout.find_save<n>(area)
-  header = layout.read_header<n>(save) else fail :damaged
+  header = layout.read_header<n>(area)
   if not has_possible_counts(header) { fail :damaged }
 
   var finished = Backlog<Hour<n>, capacity>.new(header.lost)
@@ -431,12 +438,12 @@ fn Averager.read<n, capacity>(area: [u8], settings: Settings) -> Averager<n, cap
     }
 
     serial = header.next_serial - u64(header.waiting - index)
-    finished.push(read_held_hour<n>(save, index, serial))
+    finished.push(read_held_hour<n>(area, index, serial))
   }
 
   var current: Hour<n>? = none
   if header.is_filling {
-    current = read_held_hour<n>(save, header.waiting, header.next_serial)
+    current = read_held_hour<n>(area, header.waiting, header.next_serial)
   }
 
   if not are_possible_times(header.next_start, header.closed_until, current) { fail :damaged }
@@ -451,14 +458,14 @@ fn Averager.read<n, capacity>(area: [u8], settings: Settings) -> Averager<n, cap
   }
 }
 
-fn read_held_hour<n>(save: [u8], index: Size, serial: u64) -> Hour<n> fails Unusable {
-  proved require layout.has_room<n>(save, index + 1)
+fn read_held_hour<n>(area: [u8], index: Size, serial: u64) -> Hour<n> fails Unusable {
+  proved require layout.has_room<n>(area, index + 1)
 
   claim if succeeds {
     could_be_held(result) and result.serial == serial and result.history.size == 0
   }
 
-  held = layout.read_hour<n>(save, index, serial) else fail :damaged
+  held = layout.read_hour<n>(area, index, serial) else fail :damaged
   if not could_be_held(held) { fail :damaged }
   held
 }
@@ -580,4 +587,17 @@ pub spec fn Averager.hour_aged<n, capacity>(self, age: Int) -> Hour<n>? {
 // Whether the averager has finished at most this many hours, and no more are lost or waiting.
 pub spec fn Averager.has_finished_at_most<n, capacity>(self, hours: Int) -> Bool {
   @finished.lost + @finished.size <= @next_serial <= hours
+}
+
+// Whether the area begins with a whole save of the averager as it is now.
+pub spec fn Averager.is_saved_in<n, capacity>(self, area: [u8]) -> Bool {
+  layout.holds_header<n>(area, @header())
+    and @has_hours_in(area, @header().hours())
+    and layout.holds_checksum<n>(area, @header().hours())
+}
+
+spec fn Averager.has_hours_in<n, capacity>(self, area: [u8], hours: Int) -> Bool {
+  every index in 0..hours {
+    @held_hour(index) is some(held) and layout.holds_hour(area, index, held)
+  }
 }
