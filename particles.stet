@@ -5,6 +5,8 @@ pub module
 
 must only panic explicitly
 
+part saving
+
 import ./backlog { Backlog }
 import ./coincidence
 import ./counts
@@ -37,32 +39,6 @@ OutOfOrder is Shown {
   fn text(self) -> Text {
     "the minute is out of order, and is {@behind} behind the next one due"
   }
-}
-
-pub type SaveBuffer<n, capacity> = [u8; 72 + (capacity + 1) * (24 + 8 * n)]
-
-// A save was refused, since it needs more bytes than the buffer has.
-pub data BufferTooSmall { needed: Int }
-
-BufferTooSmall is Shown {
-  fn text(self) -> Text { "the buffer is too small for a save of {@needed} bytes" }
-}
-
-// One of the two areas of flash that a station writes its saves to, in turn.
-pub type Area = first | second
-
-pub fn Area.other(self) -> Area {
-  if self is :first { :second } else { :first }
-}
-
-// `area` held the save, so the next one goes in the other.
-pub data Restored<n, capacity> { averager: Averager<n, capacity>, area: Area }
-
-// Restoring was refused, with a reason for each area.
-pub data NoUsableSave { first: Unusable, second: Unusable }
-
-NoUsableSave is Shown {
-  fn text(self) -> Text { "the first area {@first}, and the second {@second}" }
 }
 
 // Averages a counter's n channels, and keeps up to `capacity` finished hours until they're
@@ -130,9 +106,6 @@ const long_ago = -(1 << 60)
 
 const minute_micros = 60_000_000
 const hour_micros = 60 * minute_micros
-
-// The number of the hour that has the last Moment.
-const last_hour = (1 << 59) / hour_micros
 
 // A counter's clock may run fast, but its minutes can't keep coming any sooner than this.
 const shortest_minute_micros = 59_000_000
@@ -327,204 +300,6 @@ pub fn Averager.lost_hours<n, capacity>(self) -> u64 {
   @finished.lost
 }
 
-// The most bytes that a save can need, which is with the backlog full and an hour being filled.
-pub fn Averager.max_save_size<n, capacity>() -> Int {
-  claim never allocates
-  claim never frees
-  claim terminates
-  claim never panics
-
-  layout.save_size<n>(capacity + 1)
-}
-
-// An array of that many bytes, since a call can't give the size of one.
-pub fn Averager.save_buffer<n, capacity>() -> SaveBuffer<n, capacity> {
-  claim never allocates
-  claim never frees
-  claim terminates
-  claim never panics
-
-  [0; 72 + (capacity + 1) * (24 + 8 * n)]
-}
-
-// Writes a save at the start of the buffer, and returns its size. It changes the averager only to
-// number the save, so call it on the averager itself, and not on a copy.
-pub fn Averager.save<n, capacity>(edit self, edit buffer: [u8]) -> Size fails BufferTooSmall {
-  claim never allocates
-  claim never frees
-  claim terminates
-  claim never panics
-
-  claim fails == (buffer.size < layout.save_size<n>((old self).header().hours()))
-  claim if buffer.size >= Averager<n, capacity>.max_save_size() { succeeds }
-  claim if fails { identical(self, old self) and buffer == old buffer }
-  claim if succeeds {
-    result == 72 + (24 + 8 * n) * (@finished.size + if @current is none { 0 } else { 1 })
-      and buffer[result..] == (old buffer)[result..]
-      and identical(self, Averager { ..old self, save_number: old @save_number +% 1 })
-  }
-
-  claim if succeeds { @is_saved_in(buffer) }
-
-  header = Header { ..@header(), save_number: @save_number +% 1 }
-  size = layout.save_size<n>(header.hours())
-  if size > buffer.size { fail BufferTooSmall { needed: size } }
-
-  layout.write_header<n>(edit buffer, header)
-  for index in 0..header.hours() {
-    invariant layout.holds_header<n>(buffer, header) and @has_hours_in(buffer, index)
-    invariant every at in size..buffer.size { buffer[at] == (old buffer)[at] }
-
-    spec before = buffer
-    if @held_hour(index) is some(held) { layout.write_hour(edit buffer, index, held) }
-    proof layout.later_bytes_are_ignored<n>(before, buffer, index)
-  }
-
-  spec unsealed = buffer
-  layout.write_checksum<n>(edit buffer, header.hours())
-  proof layout.later_bytes_are_ignored<n>(unsealed, buffer, header.hours())
-  @save_number = header.save_number
-  size
-}
-
-// Carries on from the later of the usable saves in two areas of flash. The settings apply from the
-// next hour that begins.
-pub fn Averager.restore<n, capacity>(
-  first: [u8],
-  second: [u8],
-  settings: Settings,
-) -> Restored<n, capacity> fails NoUsableSave {
-  require capacity > 0
-
-  claim never allocates
-  claim never frees
-  claim terminates
-  claim never panics
-
-  // The later save is tried first, so that only one averager is ever built. If either number is
-  // garbage, then that save is unusable, and the order doesn't matter.
-  is_second_later = Int.wrap(layout.save_number(second) -% layout.save_number(first)) > 0
-  later: Area = if is_second_later { :second } else { :first }
-  var refusal = NoUsableSave { first: :blank, second: :blank }
-  for area in [later, later.other()] {
-    averager = Averager<n, capacity>.read(
-      if area is :first { first } else { second },
-      settings,
-    ) catch reason {
-      if area is :first { refusal.first = reason } else { refusal.second = reason }
-      continue
-    }
-
-    return Restored { averager, area }
-  }
-
-  fail refusal
-}
-
-fn Averager.read<n, capacity>(area: [u8], settings: Settings) -> Averager<n, capacity>
-    fails Unusable {
-  require capacity > 0
-
-  header = layout.read_header<n>(area)
-  if not has_possible_counts(header) { fail :damaged }
-
-  var finished = Backlog<Hour<n>, capacity>.new(header.lost)
-  for index in 0..header.waiting {
-    invariant finished.lost + finished.size == header.lost + index
-    invariant every at in 0..finished.size {
-      finished.get(at) is some(held)
-        and could_be_held(held)
-        and held.serial == header.next_serial - (header.waiting - index) - (finished.size - at)
-    }
-
-    serial = header.next_serial - u64(header.waiting - index)
-    finished.push(read_held_hour<n>(area, index, serial))
-  }
-
-  var current: Hour<n>? = none
-  if header.is_filling {
-    current = read_held_hour<n>(area, header.waiting, header.next_serial)
-  }
-
-  if not are_possible_times(header.next_start, header.closed_until, current) { fail :damaged }
-  Averager {
-    settings,
-    current,
-    finished,
-    next_start: header.next_start,
-    closed_until: header.closed_until,
-    next_serial: header.next_serial,
-    save_number: header.save_number,
-  }
-}
-
-fn read_held_hour<n>(area: [u8], index: Size, serial: u64) -> Hour<n> fails Unusable {
-  proved require layout.has_room<n>(area, index + 1)
-
-  claim if succeeds {
-    could_be_held(result) and result.serial == serial and result.history.size == 0
-  }
-
-  held = layout.read_hour<n>(area, index, serial) else fail :damaged
-  if not could_be_held(held) { fail :damaged }
-  held
-}
-
-// Each lost or waiting hour has used up a serial number. No station lives to use 2^63 of those, and
-// a save that said so could have `add` panic on the count of lost hours.
-fn has_possible_counts(header: Header) -> Bool {
-  i128(header.lost) + header.waiting <= header.next_serial < 1 << 63
-}
-
-// An hour is begun by a minute, which has to start at some Moment.
-fn could_be_held<n>(held: Hour<n>) -> Bool {
-  held.reported_minutes >= 1 and -last_hour - 1 <= held.number <= last_hour
-}
-
-// Whether any calls could leave an averager with these times, while it's filling that hour.
-fn are_possible_times<n>(next_start: Int, closed_until: Int, current: Hour<n>?) -> Bool {
-  is_closed = closed_until != long_ago
-  if is_closed and not is_end_of_hour(closed_until) { return false }
-  if current is some(open) {
-    if not could_be_held(open) { return false }
-    start = open.number * hour_micros
-    closed_until <= start and could_be_due(next_start, start, open.reported_minutes)
-  } else if is_closed {
-    could_be_due(next_start, closed_until - hour_micros, 1)
-  } else {
-    next_start == long_ago
-  }
-}
-
-fn is_end_of_hour(micros: Int) -> Bool {
-  micros % hour_micros == 0 and -last_hour <= micros / hour_micros <= last_hour + 1
-}
-
-// Whether the next minute could be due then, after at least this many in the hour from `start`.
-fn could_be_due(next_start: Int, start: Int, minutes: Int) -> Bool {
-  proved require long_ago <= start <= -long_ago and 0 <= minutes <= 62
-
-  start + shortest_minute_micros * minutes - 29_000_000 <= next_start
-    and next_start < start + hour_micros + shortest_minute_micros
-}
-
-fn Averager.header<n, capacity>(self) -> Header {
-  Header {
-    save_number: @save_number,
-    next_start: @next_start,
-    closed_until: @closed_until,
-    next_serial: @next_serial,
-    lost: @finished.lost,
-    waiting: @finished.size,
-    is_filling: @current is not none,
-  }
-}
-
-// The waiting hours from the oldest on, and then the one that's being filled.
-fn Averager.held_hour<n, capacity>(self, index: Int) -> Hour<n>? {
-  if index == @finished.size { @current } else { @finished.get(index) }
-}
-
 // Counts clock minutes from the start of 1970, to the one that has the middle of this minute.
 fn minute_number(start: Moment) -> Int { nearest_minutes(start.micros()) }
 
@@ -581,23 +356,5 @@ pub spec fn Averager.hour_aged<n, capacity>(self, age: Int) -> Hour<n>? {
     @finished.get(@finished.size - age)
   } else {
     none
-  }
-}
-
-// Whether the averager has finished at most this many hours, and no more are lost or waiting.
-pub spec fn Averager.has_finished_at_most<n, capacity>(self, hours: Int) -> Bool {
-  @finished.lost + @finished.size <= @next_serial <= hours
-}
-
-// Whether the area begins with a whole save of the averager as it is now.
-pub spec fn Averager.is_saved_in<n, capacity>(self, area: [u8]) -> Bool {
-  layout.holds_header<n>(area, @header())
-    and @has_hours_in(area, @header().hours())
-    and layout.holds_checksum<n>(area, @header().hours())
-}
-
-spec fn Averager.has_hours_in<n, capacity>(self, area: [u8], hours: Int) -> Bool {
-  every index in 0..hours {
-    @held_hour(index) is some(held) and layout.holds_hour(area, index, held)
   }
 }
