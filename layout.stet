@@ -166,6 +166,9 @@ pub fn read_header<n>(area: [u8]) -> Header fails Unusable {
 pub fn read_hour<n>(area: [u8], index: Size, serial: u64) -> Hour<n>? {
   proved require has_room<n>(area, index + 1)
 
+  claim terminates
+  claim never panics
+
   claim if result is some(restored) {
     restored.serial == serial and restored.history.size == 0 and holds_hour(area, index, restored)
   }

@@ -1,6 +1,6 @@
 // This file is only here for its proofs, and the package's users can't import it. A rule about
 // several calls is a function that makes them.
-import ./particles { Averager, Counts, Hour, Minute, Settings }
+import ./particles { Area, Averager, Counts, Hour, Minute, Settings }
 
 // These are the sizes that README.md gives its times for.
 const channels = 32
@@ -200,4 +200,58 @@ pub fn count_hours(edit averager: Averager<channels, capacity>, hours: Int, call
 
     make(edit averager, call)
   }
+}
+
+// A save that's written whole is restored as it was made, whatever follows it, and whatever the
+// settings and the capacity are now. The other area may have anything but a usable save that's as
+// late.
+fn save_and_restore<room>(
+  edit averager: Averager<channels, capacity>,
+  area: Area,
+  take cells: List<u8>,
+  other: [u8],
+  settings: Settings,
+) -> ProofOnly<Bool> {
+  require room > 0
+  proved require averager.has_finished_at_most((1 << 63) - 1)
+  proved require cells.size >= Averager<channels, capacity>.max_save_size()
+  proved require not particles.is_usable<channels>(other) or averager.has_saved_since(other)
+
+  claim result
+
+  var buffer = Averager<channels, capacity>.save_buffer()
+  size = averager.save(edit buffer) catch _ { return proof_only(false) }
+  cells[..size].copy_from(buffer[..size])
+  proof particles.save_can_be_copied(averager, buffer, size, cells)
+  proof particles.save_is_usable(averager, cells)
+  prove if particles.is_usable<channels>(other) {
+    particles.is_later(cells, other) and not particles.is_later(other, cells)
+  }
+
+  restored = (if area is :first {
+    Averager<channels, room>.restore(cells, other, settings)
+  } else {
+    Averager<channels, room>.restore(other, cells, settings)
+  }) catch _ {
+    return proof_only(false)
+  }
+
+  prove restored.area == area
+  prove restored.averager.is_restored_from(cells)
+  proof particles.save_reads_back(averager, cells, restored.averager)
+  proof_only(
+    restored.area == area
+      and restored.averager.settings == settings
+      and restored.averager.carries_on_from(averager)
+  )
+}
+
+pub fn restore_at_each_capacity(area: Area, settings: Settings) {
+  var averager = Averager<channels, capacity>.new(settings)
+  cells = List.filled(Averager<channels, capacity>.max_save_size(), u8(0))
+  _ = save_and_restore<capacity>(edit averager, area, cells, [], settings)
+  averager = Averager<channels, capacity>.new(settings)
+  _ = save_and_restore<24>(edit averager, area, cells, [], settings)
+  averager = Averager<channels, capacity>.new(settings)
+  _ = save_and_restore<200>(edit averager, area, cells, [], settings)
 }

@@ -105,12 +105,32 @@ pub fn Averager.restore<n, capacity>(
   claim terminates
   claim never panics
 
+  claim succeeds == (is_usable<n>(first) or is_usable<n>(second))
+  claim if succeeds {
+    (result.area is :second)
+      == (is_usable<n>(second) and (not is_usable<n>(first) or is_later(second, first)))
+  }
+
+  claim if succeeds {
+    result.averager.settings == settings
+      and result.averager.is_restored_from(if result.area is :first { first } else { second })
+  }
+
   // The later save is tried first, so that only one averager is ever built. If either number is
   // garbage, then that save is unusable, and the order doesn't matter.
   is_second_later = Int.wrap(layout.save_number(second) -% layout.save_number(first)) > 0
   later: Area = if is_second_later { :second } else { :first }
   var refusal = NoUsableSave { first: :blank, second: :blank }
-  for area in [later, later.other()] {
+  for attempt in 0..2 {
+    invariant if attempt >= 1 {
+      not is_usable<n>(if is_second_later { second } else { first })
+    }
+
+    invariant if attempt == 2 {
+      not is_usable<n>(if is_second_later { first } else { second })
+    }
+
+    area = if attempt == 0 { later } else { later.other() }
     averager = Averager<n, capacity>.read(
       if area is :first { first } else { second },
       settings,
@@ -129,25 +149,32 @@ fn Averager.read<n, capacity>(area: [u8], settings: Settings) -> Averager<n, cap
     fails Unusable {
   require capacity > 0
 
+  claim succeeds == is_usable<n>(area)
+  claim if succeeds {
+    result.settings == settings and result.is_restored_from(area)
+  }
+
   header = layout.read_header<n>(area)
   if not has_possible_counts(header) { fail :damaged }
 
   var finished = Backlog<Hour<n>, capacity>.new(header.lost)
   for index in 0..header.waiting {
     invariant finished.lost + finished.size == header.lost + index
+      and finished.size == min(index, capacity)
+    invariant every at in 0..index { read_held_hour<n>(area, header, at) is not none }
     invariant every at in 0..finished.size {
       finished.get(at) is some(held)
         and could_be_held(held)
+        and layout.holds_hour(area, index - finished.size + at, held)
         and held.serial == header.next_serial - (header.waiting - index) - (finished.size - at)
     }
 
-    serial = header.next_serial - u64(header.waiting - index)
-    finished.push(read_held_hour<n>(area, index, serial))
+    finished.push(read_held_hour<n>(area, header, index) else fail :damaged)
   }
 
   var current: Hour<n>? = none
   if header.is_filling {
-    current = read_held_hour<n>(area, header.waiting, header.next_serial)
+    current = read_held_hour<n>(area, header, header.waiting) else fail :damaged
   }
 
   if not are_possible_times(header.next_start, header.closed_until, current) { fail :damaged }
@@ -162,16 +189,14 @@ fn Averager.read<n, capacity>(area: [u8], settings: Settings) -> Averager<n, cap
   }
 }
 
-fn read_held_hour<n>(area: [u8], index: Size, serial: u64) -> Hour<n> fails Unusable {
-  proved require layout.has_room<n>(area, index + 1)
+fn read_held_hour<n>(area: [u8], header: Header, index: Size) -> Hour<n>? {
+  proved require layout.has_room<n>(area, index + 1) and index <= header.waiting
 
-  claim if succeeds {
-    could_be_held(result) and result.serial == serial and result.history.size == 0
-  }
+  claim terminates
+  claim never panics
 
-  held = layout.read_hour<n>(area, index, serial) else fail :damaged
-  if not could_be_held(held) { fail :damaged }
-  held
+  held = try layout.read_hour<n>(area, index, header.next_serial -% u64(header.waiting - index))
+  if could_be_held(held) { held } else { none }
 }
 
 // Each lost or waiting hour has used up a serial number. No station lives to use 2^63 of those, and
@@ -245,4 +270,88 @@ spec fn Averager.has_hours_in<n, capacity>(self, area: [u8], hours: Int) -> Bool
   every index in 0..hours {
     @held_hour(index) is some(held) and layout.holds_hour(area, index, held)
   }
+}
+
+// Whether the area begins with a whole save of n channels, whose figures are possible.
+pub spec fn is_usable<n>(area: [u8]) -> Bool {
+  layout.read_header<n>(area) returns header
+    and has_possible_counts(header)
+    and every index in 0..header.hours() { read_held_hour<n>(area, header, index) is not none }
+    and are_possible_times(
+      header.next_start,
+      header.closed_until,
+      if header.is_filling { read_held_hour<n>(area, header, header.waiting) } else { none },
+    )
+}
+
+// Whether the first of these saves is ahead of the other, counting around.
+pub spec fn is_later(area: [u8], other: [u8]) -> Bool {
+  0 < layout.save_number(area) -% layout.save_number(other) < 1 << 63
+}
+
+// Whether the area's save is the averager's last, or one that came before it.
+pub spec fn Averager.has_saved_since<n, capacity>(self, area: [u8]) -> Bool {
+  @save_number -% layout.save_number(area) < (1 << 63) - 1
+}
+
+// Whether the averager has all that the area's save does, but for the oldest hours if they don't
+// fit.
+pub spec fn Averager.is_restored_from<n, capacity>(self, area: [u8]) -> Bool {
+  layout.read_header<n>(area) returns header
+    and @has_taken_over(header)
+    and every index in 0..@header().hours() {
+      @held_hour(index) is some(held)
+        and layout.holds_hour(area, header.waiting - @finished.size + index, held)
+    }
+}
+
+spec fn Averager.has_taken_over<n, capacity>(self, header: Header) -> Bool {
+  @save_number == header.save_number
+    and @next_start == header.next_start
+    and @closed_until == header.closed_until
+    and @next_serial == header.next_serial
+    and (@current is not none) == header.is_filling
+    and @finished.size == min(header.waiting, capacity)
+    and @lost_hours() == header.lost + header.waiting - @finished.size
+}
+
+// Whether the averager has the other's times, numbers and hours, to the last bit. Only the oldest
+// hours that don't fit are gone, and those are counted as lost.
+pub spec fn Averager.carries_on_from<n, capacity, room>(self, saved: Averager<n, room>) -> Bool {
+  @has_taken_over(saved.header()) and every index in 0..@header().hours() {
+    @held_hour(index) is some(held)
+      and saved.held_hour(saved.finished.size - @finished.size + index) is some(original)
+      and held.is_twin_of(original)
+  }
+}
+
+pub proof fn save_is_usable<n, capacity>(saved: Averager<n, capacity>, area: [u8]) {
+  require saved.is_saved_in(area), saved.has_finished_at_most((1 << 63) - 1)
+
+  claim is_usable<n>(area) and layout.save_number(area) == saved.save_number
+}
+
+pub proof fn save_reads_back<n, capacity, room>(
+  saved: Averager<n, room>,
+  area: [u8],
+  restored: Averager<n, capacity>,
+) {
+  require saved.is_saved_in(area), restored.is_restored_from(area)
+
+  claim restored.carries_on_from(saved)
+}
+
+// Whatever follows a save in its area doesn't matter.
+pub proof fn save_can_be_copied<n, capacity>(
+  saved: Averager<n, capacity>,
+  buffer: [u8],
+  size: Int,
+  area: [u8],
+) {
+  require saved.is_saved_in(buffer), size == layout.end_of_hours<n>(saved.header().hours()) + 4
+  require size <= area.size, area[..size] == buffer[..size]
+
+  claim saved.is_saved_in(area)
+
+  layout.later_bytes_are_ignored<n>(buffer, area, saved.header().hours())
 }
