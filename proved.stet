@@ -1,6 +1,6 @@
 // This file is only here for its proofs, and the package's users can't import it. A rule about
 // several calls is a function that makes them.
-import ./particles { Area, Averager, Counts, Hour, Minute, Settings }
+import ./particles { Area, Averager, Counts, Hour, Minute, Outcome, Settings }
 
 // These are the sizes that README.md gives its times for.
 const channels = 32
@@ -254,4 +254,69 @@ pub fn restore_at_each_capacity(area: Area, settings: Settings) {
   _ = save_and_restore<24>(edit averager, area, cells, [], settings)
   averager = Averager<channels, capacity>.new(settings)
   _ = save_and_restore<200>(edit averager, area, cells, [], settings)
+}
+
+// This is what `save_and_restore` leaves, with the same settings and capacity.
+spec fn are_twins(
+  restored: Averager<channels, capacity>,
+  saved: Averager<channels, capacity>,
+) -> Bool {
+  restored.settings == saved.settings and restored.carries_on_from(saved)
+}
+
+type Answer = accepted(Outcome<channels>) | refused(Duration)
+
+fn answer(edit averager: Averager<channels, capacity>, minute: Minute<channels>) -> Answer {
+  :accepted(averager.add(minute) catch refusal { return :refused(refusal.behind) })
+}
+
+// Whatever calls follow, a restored averager then answers a minute as the saved one would have, and
+// shows the same hours. So each rule about an averager also holds across a save and a restore.
+pub fn answer_alike(
+  edit restored: Averager<channels, capacity>,
+  edit saved: Averager<channels, capacity>,
+  calls: [Call],
+  minute: Minute<channels>,
+) -> ProofOnly<Bool> {
+  proved require are_twins(restored, saved)
+
+  claim result
+
+  for call in calls {
+    invariant are_twins(restored, saved)
+
+    make_on_twins(edit restored, edit saved, call)
+  }
+
+  spec shows_the_same = restored.lost_hours() == saved.lost_hours()
+    and look_alike(restored.current, saved.current)
+    and look_alike(restored.next_upload(), saved.next_upload())
+  ours = answer(edit restored, minute)
+  theirs = answer(edit saved, minute)
+  proof_only(shows_the_same and identical(ours, theirs))
+}
+
+spec fn look_alike(a: Hour<channels>?, b: Hour<channels>?) -> Bool {
+  if a is some(ours) {
+    b is some(theirs)
+      and ours.is_twin_of(theirs)
+      and ours.start() == theirs.start()
+      and ours.is_valid() == theirs.is_valid()
+      and identical(ours.averages(), theirs.averages())
+  } else {
+    b is none
+  }
+}
+
+fn make_on_twins(
+  edit restored: Averager<channels, capacity>,
+  edit saved: Averager<channels, capacity>,
+  call: Call,
+) {
+  proved require are_twins(restored, saved)
+
+  claim are_twins(restored, saved) by { cases call }
+
+  make(edit restored, call)
+  make(edit saved, call)
 }
