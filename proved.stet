@@ -236,8 +236,6 @@ fn save_and_restore<room>(
     return proof_only(false)
   }
 
-  prove restored.area == area
-  prove restored.averager.is_restored_from(cells)
   proof particles.save_reads_back(averager, cells, restored.averager)
   proof_only(
     restored.area == area
