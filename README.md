@@ -169,11 +169,11 @@ A particle is counted only if the beam is empty when it arrives, so `raw = true 
 Raw counts peak at a factor of e, about 2.72. A minute beyond that peak, or with counts but no flow, is *capped*: it gets that factor, and its true counts may be higher. If its flags are clean it's still good, so upload `capped_minutes` with the averages.
 
 ## Speed
-With 32 channels, bench/main.stet measured about 0.2 µs to add a minute, and 0.6 µs close to the peak, on an x86-64 server. The correction takes at most 32 steps.
+With 32 channels, bench/main.stet measured about 0.2 µs to add a minute, and 0.6 µs close to the peak, on an x86-64 server. The correction takes at most 32 steps. With 168 hours waiting, bench/saves.stet measured about 4 µs to save their 47 KB, and 20 µs to restore them. Like `new`, `restore` returns the averager by value, so the stack needs room for it.
 
 ## What's proved
 **Hours and counts**
-- An hour is valid exactly when the minutes in it that have no disqualifying bit reach the minimum. Only a valid hour has averages, and they're its totals divided by its good minutes.
+- An hour is valid exactly when the minutes in it that have no disqualifying bit reach the minimum, both by the settings that it began with. Only a valid hour has averages, and they're its totals divided by its good minutes.
 - Each channel's total is the sum of the good minutes' corrected counts, added in order as 64-bit floats. Those are the very counts that `add` returned. A total is never negative, infinite or NaN.
 - `capped_minutes` is the number of the hour's minutes for which `add` returned `:capped`.
 - A corrected count is never below its raw count, or above 2.72 times it.
@@ -188,24 +188,35 @@ With 32 channels, bench/main.stet measured about 0.2 µs to add a minute, and 0.
 
 **Uploads**
 - Finished hours wait in order and unchanged. The oldest leaves only when it's confirmed, or when there's no room for a new one, and then `lost_hours()` goes up by one.
-- Hours are numbered in turn, so no two that an averager holds have the same `serial`. The numbers start over with each new averager, as after a reboot, and after 2^64 hours.
+- Hours are numbered in turn, so no two that an averager holds have the same `serial`. The numbers carry on after a restore. They start over with each new averager, and after 2^64 hours.
 - Whatever calls come between `next_upload` and `confirm_upload`, the confirmation forgets that very hour if it's still the oldest, and otherwise changes nothing.
 - Any other confirmation does nothing either, unless it has the oldest hour's serial number, start, validity, counts of minutes and totals.
 
+**Saving and restoring**
+- A save is refused exactly when it doesn't fit, and then neither the buffer nor the averager changes. `max_save_size()` bytes are always enough. A save takes the bytes that the layout says, touches none after them, and changes nothing in the averager but its count of saves.
+- Restoring is refused exactly when neither area has a usable save. Otherwise it uses the only usable one, or the one with the later number, and says which. Each save's number follows the last that the averager made or was restored from.
+- A save that's written whole is usable, whatever bytes follow it, until 2^63 hours have been finished. Restoring it gives the same times, serial numbers and hours, to the last bit, and each hour has its own settings. With a smaller capacity only the oldest hours are gone, and each is counted as lost.
+- With the same settings and capacity, whatever calls follow, the restored averager answers each minute and shows each hour as the saved one would have. So the rules above hold across a save and a restore, as if what came after the save had never happened.
+
 **The sampling loop**
-- `Averager.new`, every call in the table, an hour's `start()`, `is_valid()` and `averages()`, and `Beam.correct` always end, and never allocate or free memory. Putting a refusal into words does allocate, as the example's log line does.
-- None of those calls panics, apart from the two checks below.
+- `Averager.new`, every call in the table of calls, an hour's `start()`, `is_valid()` and `averages()`, and `Beam.correct` always end, and never allocate or free memory. Putting a refusal into words does allocate, as the example's log line does.
+- None of those calls panics, apart from the two checks below. So no bytes make `restore` panic.
 
 ### Where the proofs stop
-The package is generic, and the proofs are checked for 1, 3, 16 and 32 channels, each with one or two capacities. The rules about several calls, which are in proved.stet, are checked for 32 channels and 168 hours. The code is the same for other sizes. To have your own build checked for using the heap, put `claim never allocates` and `claim never frees` on your function that calls the package.
+The package is generic, and the proofs are checked for 1, 3, 16 and 32 channels, each with one or two capacities. The rules about several calls, which are in proved.stet, are checked for 32 channels and 168 hours, restored with a capacity of 24, 168 or 200. The code is the same for other sizes. To have your own build checked for using the heap, put `claim never allocates` and `claim never frees` on your function that calls the package.
 
-The proofs rely on the claims of Stet's standard library, and on memory not running out. They show that a call ends, and not how soon. That's only measured, by the benchmark.
+A save has an hour's figures, and not its minutes. So with other settings or another capacity, the rules about a restored hour start from those figures. Bytes that were made up, with a right checksum and possible figures, are believed.
+
+The proofs rely on the claims of Stet's standard library, and on memory not running out. They show that a call ends, and not how soon. That's only measured, by the benchmarks.
 
 ## What's checked at run time
-- `Averager.new` panics if the capacity is 0. A `Beam` can't have a 0 in it, and the minimum has to be from 1 to 60.
+- `Averager.new` and `restore` panic if the capacity is 0. A `Beam` can't have a 0 in it, and the minimum has to be from 1 to 60.
 - `add`, `finish_if_over` and `restart` panic if the count of lost hours would reach 2^64. That's the one call of `panic` that `stet add` reports. The package has no unproved guards.
 
 ## What's only tested
 - That the correction is the right size and the same for each channel, and which minutes are capped. It's compared with bisection, and with a simulated counter, but not with a real instrument.
 - The example's `record`, in the demo: stray and repeated minutes change no upload, and it recovers from a clock that's set back.
-- Mixed sequences of all the calls, against a plain model that stores every minute. They have times off the minute and before 1970, any beam and flow, and confirmations that come late, twice or for an unfinished hour.
+- That a save which is cut short, altered, or part new and part old is found to be damaged, so that a power cut leaves the new save or the one before it. Writes are stopped at each byte, and each bit is flipped. It rests on the checksum, which about one in 2^32 random mixtures would pass.
+- Which figures are refused as impossible, which reason each area is given, and that the bytes are laid out as the tables say.
+- The example's order of saving and uploading, in the demo: with failed writes and power cuts, the server never gets two different reports under one serial number.
+- Mixed sequences of all the calls, against a plain model that stores every minute. They have times off the minute and before 1970, any beam and flow, confirmations that come late, twice or for an unfinished hour, torn writes, and reboots with new settings.
