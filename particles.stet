@@ -150,6 +150,7 @@ pub fn Averager.add<n, capacity>(edit self, minute: Minute<n>) -> Outcome<n> fai
   }
 
   claim @settings == old @settings
+  claim @save_number == old @save_number
   claim @closed_until == old @closed_until
   claim if succeeds {
     @next_start == max(minute.start.micros() + 60_000_000, old @next_start + 59_000_000)
@@ -209,6 +210,7 @@ pub fn Averager.finish_if_over<n, capacity>(edit self, now: Moment) {
   claim never panics except [backlog.too_many_lost]
 
   claim @settings == old @settings and @next_start == old @next_start
+  claim @save_number == old @save_number
   claim if old @current is some(open) and now.micros() >= (60 * open.number + 61) * minute_micros {
     @current is none
       and @has_kept_hour_of(old self)
@@ -232,6 +234,7 @@ pub fn Averager.restart<n, capacity>(edit self) {
   claim never panics except [backlog.too_many_lost]
 
   claim @settings == old @settings and @current is none and @has_kept_hour_of(old self)
+  claim @save_number == old @save_number
   claim every start: Moment { not @is_past(start) }
 
   finish_hour(edit @current, edit @finished, edit @next_serial)
