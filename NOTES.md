@@ -1,14 +1,13 @@
 # Notes
 
 ## Open questions
-- **What should a station do when restoring is refused, though the areas aren't blank?** That takes another number of channels, an unknown version, or damage to both. The example logs the reasons and begins a new averager, so its serial numbers start over, and the hours in the refused saves aren't counted as lost. A network might rather have the station stop.
-- **Should serial numbers also survive flash that decays?** The example saves once before it uploads, which is enough for any power cut. If that save is damaged later, before there's another, restoring goes back to one in which the hour was unfinished, and it may be reported differently under the same `serial`. Saving to both areas before an upload would prevent that, at the cost of more writes.
+- **Should an efficiency above 100% be able to take a count below its raw count?** Dividing by it would, wherever the coincidence correction is the smaller of the two: at 110%, a raw 24,000 in clean air would become 21,872.7. SPEC.md and rule 4 forbid that, and the ticket for the efficiency didn't lift them, so the count stays at 24,000. A counter that overcounts therefore still reads high in clean air, by up to its whole excess, though its hours show its efficiency. To allow for it in full, rule 4 would have to be about the coincidence correction alone, and restoring would have to accept totals between 0 and 1.
 
 ## Rules that must always hold
 1. An hour is valid exactly when its good minutes reach the minimum that it began with, and an invalid hour has no averages.
 2. A minute is good exactly when its flags carry none of the disqualifying bits that its hour began with.
 3. An hour's totals are the sum of its good minutes' corrected counts, channel by channel.
-4. A corrected count is never below its raw count.
+4. A corrected count is never below its raw count, at any efficiency.
 5. Adding a minute never allocates or frees memory, and never stalls the sampling loop.
 6. No minute is counted in another hour than its own. Nor is one counted twice, but that stops at a restart: a minute that's sent again after `restart()` is counted in a second report.
 7. A finished hour is kept until its upload is confirmed. If there's no room left for it, the loss is counted.
@@ -16,7 +15,10 @@
 9. With the same settings and capacity, a restored averager gives every later answer about minutes and hours exactly as the saved one would have, to the last bit.
 10. A power cut at any byte of a write leaves the new save or the one before it, never a mixture.
 11. Rules 1 to 7 also hold across a save and a restore. What happened since the save is undone: its minutes are accepted again, and its confirmed hours are offered again.
-12. In README.md's loop and in the demo, no power cut gives the server two different reports under one `serial`.
+12. In README.md's loop and in the demo, no power cut gives the server two different reports under one `serial`. That stops at flash that decays after it's written, and at a refused restore, after which the station starts anew.
+13. At an efficiency of 100%, a minute's corrected counts are those of the coincidence correction alone, to the last bit.
+14. The efficiency never changes which minutes are good or capped, or which hours are valid.
+15. At any efficiency, a whole save is usable, and restores its hours to the last bit. One from before there was an efficiency restores with its hours at 100%.
 
 ## Other rules
 - Hours are clock hours in UTC.
@@ -27,6 +29,7 @@
 - A dropped minute still takes its place in time, so a second report of it is refused.
 - The minimum of good minutes is from 1 to 60, since an hour of none has no average.
 - Corrected counts keep their fractions.
+- A count that's held at its raw count by rule 4 isn't marked in any way, and its minute isn't capped for that.
 - A minute with no counts is never capped, even with no flow.
 - A confirmation only counts if it's of the oldest waiting hour, with the same `serial`, time, settings, counts of minutes and totals. Any other does nothing, such as one of an early copy of the current hour.
 - After a restart, a clock hour may be reported again, under a new `serial`. Each report is judged by its own minutes, and they're never merged.
