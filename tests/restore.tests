@@ -1,5 +1,5 @@
-import particles { Area, Averager, Beam, Counts, Hour, Minute, NoUsableSave, OutOfOrder, Settings }
-import ./station { add_range, at, erased, minute_at, saved, settings, waiting }
+import particles { Area, Averager, Beam, Minute, NoUsableSave, OutOfOrder, Settings }
+import ./station { add_range, at, bits_of, erased, in_full, minute_at, saved, settings, waiting }
 
 fn half_hour_saved() -> List<u8> {
   var averager = Averager<3, 24>.new(settings)
@@ -173,13 +173,6 @@ expect "{NoUsableSave { first: :unknown_version, second: :other_channels }}"
 type Pause = Int where -2 <= it <= 70
 
 type Call = add(Pause, [u32; 3], u32, Bool) | wait(Pause) | upload | restart
-
-fn bits_of(counts: Counts<3>) -> List<u64> { counts.channels.map(count => count.bits()) }
-
-fn in_full(hour: Hour<3>) -> Text {
-  minutes = (hour.reported_minutes, hour.good_minutes, hour.capped_minutes)
-  "{hour.serial} {hour.start()} {hour.settings} {minutes} {bits_of(hour.totals)}"
-}
 
 // Returns every answer that the calls get, and all that can be seen after each.
 fn answers(calls: [Call], has_power_cuts: Bool) -> List<Text> {

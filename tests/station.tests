@@ -1,5 +1,6 @@
 // The station that the tests of saving and restoring share.
-import particles { Averager, Beam, Hour, Minute, Settings }
+import codec
+import particles { Averager, Beam, Counts, Hour, Minute, Settings }
 
 pub const settings = Settings {
   beam: Beam { transit_ns: 6000, at_flow_ml_per_minute: 1200 },
@@ -49,4 +50,15 @@ pub fn waiting<n, capacity>(take averager: Averager<n, capacity>) -> List<Hour<n
   }
 
   hours
+}
+
+pub fn bits_of(counts: Counts<3>) -> List<u64> { counts.channels.map(count => count.bits()) }
+
+pub fn in_full(hour: Hour<3>) -> Text {
+  minutes = (hour.reported_minutes, hour.good_minutes, hour.capped_minutes)
+  "{hour.serial} {hour.start()} {hour.settings} {minutes} {bits_of(hour.totals)}"
+}
+
+pub fn from_hex(lines: [Str]) -> List<u8> {
+  codec.from_hex(lines.join("").replace(" ", "")) else panic("a test's bytes are in hex")
 }

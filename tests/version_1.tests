@@ -1,0 +1,43 @@
+// Saves that the package wrote in version 1 of the format. Stations still have such saves in their
+// flash, so these bytes must never be brought up to date.
+import particles { Averager }
+import ./station { add_range, at, erased, from_hex, in_full, settings, waiting }
+
+// After 06:00 to 06:29.
+fn half_hour() -> List<u8> {
+  from_hex([
+    "01000000 7800000000000000 03000000 0100000000000000 000a00f874640600 00000000000000f0",
+    "0000000000000000 0000000000000000 0000000000000000 01000000",
+    "5ea0070000000000 70170000 b0040000 07000000 2d 1e 1e 00",
+    "1c7dae7c0f072641 84fc6a62df6eda40 8611eedf658e5640",
+    "496e32f4",
+  ])
+}
+
+// After the last two hours of 1969, and the first half hour of 1970.
+fn into_1970() -> List<u8> {
+  from_hex([
+    "01000000 d800000000000000 03000000 0100000000000000 00d2496b00000000 00000000000000f0",
+    "0200000000000000 0000000000000000 0200000000000000 01000000",
+    "feffffffffffffff 70170000 b0040000 07000000 2d 3c 3c 00",
+    "1c7dae7c0f073641 8ffc6a62df6eea40 8111eedf658e6640",
+    "ffffffffffffffff 70170000 b0040000 07000000 2d 3c 3c 00",
+    "1c7dae7c0f073641 8ffc6a62df6eea40 8111eedf658e6640",
+    "0000000000000000 70170000 b0040000 07000000 2d 1e 1e 00",
+    "1c7dae7c0f072641 84fc6a62df6eda40 8611eedf658e5640",
+    "bd90bc6a",
+  ])
+}
+
+fn expect_same_hours(save: [u8], from: Moment, to: Moment) {
+  var averager = Averager<3, 24>.new(settings)
+  add_range(edit averager, from, to)
+  restored = Averager<3, 24>.restore(save, erased(), settings).averager
+  expect waiting(restored).map(in_full) == waiting(averager).map(in_full)
+  expect restored.current.map(in_full) == averager.current.map(in_full)
+}
+
+test "an old save has the hours that the same minutes make now, to the last bit" {
+  expect_same_hours(half_hour(), at(6, 0), at(6, 29))
+  expect_same_hours(into_1970(), Moment.epoch() - 2h, Moment.epoch() + 29m)
+}
