@@ -2,6 +2,7 @@
 
 import ./coincidence { Beam }
 import ./counts { Counts }
+import ./efficiency { EfficiencyPercent }
 
 pub type MinGoodMinutes = Int where 1 <= it <= 60
 
@@ -14,6 +15,7 @@ pub data Settings {
   // A minute that has any of these bits in its flags is dropped.
   disqualifying_flags: u32,
   min_good_minutes: MinGoodMinutes,
+  efficiency_percent: EfficiencyPercent = 100,
 }
 
 // What the counter reported for one minute.
@@ -139,7 +141,9 @@ internal fn Hour.add<n>(edit self, minute: Minute<n>) -> Outcome<n> {
   claim (result is :dropped) == not is_good(minute, @settings)
   claim (result is :capped(_)) == is_capped(minute, @settings)
   claim if result is :good(counts) | :capped(counts) {
-    identical(counts, @settings.beam.correct(minute.counts, minute.flow_ml_per_minute).counts)
+    every channel in 0..n {
+      identical(counts.channels[channel], corrected_count(minute, @settings, channel))
+    }
   }
 
   claim @has_tallied(result, old self)
@@ -149,25 +153,23 @@ internal fn Hour.add<n>(edit self, minute: Minute<n>) -> Outcome<n> {
   if (minute.flags & @settings.disqualifying_flags) != 0 { return :dropped }
 
   correction = @settings.beam.correct(minute.counts, minute.flow_ml_per_minute)
+  corrected = efficiency.allow_for(@settings.efficiency_percent, correction.counts, minute.counts)
   prove every channel in 0..n {
-    is_possible_total(
-      @totals.channels[channel] + correction.counts.channels[channel],
-      @good_minutes + 1,
-    )
+    is_possible_total(@totals.channels[channel] + corrected.channels[channel], @good_minutes + 1)
   } by {
     total_stays_possible(
       @totals.channels[channel],
       @good_minutes,
       minute.counts[channel],
-      correction.counts.channels[channel],
+      corrected.channels[channel],
     )
   }
 
   @good_minutes += 1
-  @totals += correction.counts
-  if not correction.is_capped { return :good(correction.counts) }
+  @totals += corrected
+  if not correction.is_capped { return :good(corrected) }
   @capped_minutes += 1
-  :capped(correction.counts)
+  :capped(corrected)
 }
 
 pub fn Hour.start<n>(self) -> Moment {
@@ -219,6 +221,7 @@ internal fn Hour.is_same_report<n>(self, other: Hour<n>) -> Bool {
     @serial == other.serial
       and @start() == other.start()
       and @is_valid() == other.is_valid()
+      and @settings.efficiency_percent == other.settings.efficiency_percent
       and (@reported_minutes, @good_minutes, @capped_minutes)
         == (other.reported_minutes, other.good_minutes, other.capped_minutes)
       and every channel in 0..n { @totals.channels[channel] == other.totals.channels[channel] }
@@ -243,6 +246,15 @@ pub spec fn is_capped<n>(minute: Minute<n>, settings: Settings) -> Bool {
     and settings.beam.correct(minute.counts, minute.flow_ml_per_minute).is_capped
 }
 
+// A good minute's count, corrected first for coincidence and then for the counter's efficiency.
+pub spec fn corrected_count<n>(minute: Minute<n>, settings: Settings, channel: Int) -> F64 {
+  require 0 <= channel < n
+
+  seen = settings.beam.correct(minute.counts, minute.flow_ml_per_minute).counts.channels[channel]
+  if settings.efficiency_percent == 100 { return seen }
+  max(seen * 100.0 / F64(settings.efficiency_percent), F64(minute.counts[channel]))
+}
+
 // One channel's corrected counts, added up over the good minutes in the order that they came.
 pub spec fn good_total<n>(
   from: Counts<n>,
@@ -255,7 +267,7 @@ pub spec fn good_total<n>(
   last = minutes.last() else return from.channels[channel]
   earlier = good_total(from, minutes[..minutes.size - 1], settings, channel)
   if not is_good(last, settings) { return earlier }
-  earlier + settings.beam.correct(last.counts, last.flow_ml_per_minute).counts.channels[channel]
+  earlier + corrected_count(last, settings, channel)
 }
 
 pub spec fn Hour.tally<n>(self) -> Tally<n> {

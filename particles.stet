@@ -10,6 +10,7 @@ part saving
 import ./backlog { Backlog }
 import ./coincidence
 import ./counts
+import ./efficiency
 import ./hour
 import ./layout { Header }
 
@@ -18,6 +19,7 @@ pub type Positive = coincidence.Positive
 pub type Beam = coincidence.Beam
 pub type Correction<n> = coincidence.Correction<n>
 pub type Counts<n> = counts.Counts<n>
+pub type EfficiencyPercent = efficiency.EfficiencyPercent
 pub type Hour<n> = hour.Hour<n>
 pub type MinGoodMinutes = hour.MinGoodMinutes
 pub type Minute<n> = hour.Minute<n>
@@ -159,7 +161,9 @@ pub fn Averager.add<n, capacity>(edit self, minute: Minute<n>) -> Outcome<n> fai
   claim if succeeds { (result is :dropped) == not hour.is_good(minute, applied) }
   claim if succeeds { (result is :capped(_)) == hour.is_capped(minute, applied) }
   claim if succeeds and result is :good(corrected) | :capped(corrected) {
-    identical(corrected, applied.beam.correct(minute.counts, minute.flow_ml_per_minute).counts)
+    every channel in 0..n {
+      identical(corrected.channels[channel], hour.corrected_count(minute, applied, channel))
+    }
   }
 
   claim if succeeds and result is :good(corrected) | :capped(corrected) {

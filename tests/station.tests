@@ -1,11 +1,15 @@
 // The station that the tests of saving and restoring share.
 import codec
-import particles { Averager, Beam, Counts, Hour, Minute, Settings }
+import particles { Averager, Beam, Counts, EfficiencyPercent, Hour, Minute, Settings }
 
 pub const settings = Settings {
   beam: Beam { transit_ns: 6000, at_flow_ml_per_minute: 1200 },
   disqualifying_flags: particles.laser_fault | particles.flow_fault | particles.saturation,
   min_good_minutes: 45,
+}
+
+pub fn settings_at(efficiency_percent: EfficiencyPercent) -> Settings {
+  Settings { ..settings, efficiency_percent }
 }
 
 pub fn at(hour: Int, minute: Int) -> Moment {
@@ -50,6 +54,16 @@ pub fn waiting<n, capacity>(take averager: Averager<n, capacity>) -> List<Hour<n
   }
 
   hours
+}
+
+pub fn figures(counts: Counts<3>?) -> Text {
+  counts.map(known => known.channels.map(count => count.to_fixed(1)).join(" ")) else "none"
+}
+
+// Each waiting hour's start, efficiency and averages.
+pub fn uploads(averager: Averager<3, 24>) -> List<(Moment, Int, Text)> {
+  waiting(averager)
+    .map(hour => (hour.start(), hour.settings.efficiency_percent, figures(hour.averages())))
 }
 
 pub fn bits_of(counts: Counts<3>) -> List<u64> { counts.channels.map(count => count.bits()) }
