@@ -132,7 +132,7 @@ Numbers are little-endian. Times are in microseconds from the start of 1970, and
 
 | Offset | Type | Field |
 |-|-|-|
-| 0 | u32 | The format's version, which is 1 |
+| 0 | u32 | The format's version, which is 2 |
 | 4 | u64 | The save's size in bytes, including the checksum |
 | 12 | u32 | The number of channels |
 | 16 | u64 | The save's number, from 1. The later of two is the one that's ahead by less than 2^63, counting around. |
@@ -147,19 +147,22 @@ Numbers are little-endian. Times are in microseconds from the start of 1970, and
 
 | Offset in an hour | Type | Field |
 |-|-|-|
-| 0 | i64 | The number of whole hours from the start of 1970 to this one |
+| 0 | i32 | The number of whole hours from the start of 1970 to this one |
+| 4 | u32 | Its `efficiency_percent` |
 | 8, 12 | u32 | Its beam's `transit_ns` and `at_flow_ml_per_minute` |
 | 16 | u32 | Its `disqualifying_flags` |
 | 20 | u8 | Its `min_good_minutes` |
 | 21, 22, 23 | u8 | Its reported, good and capped minutes |
 | 24 | n × f64 | Its totals, in IEEE 754 |
 
+A save of version 1 still restores, with its hours at 100%. The only difference is that an hour has no efficiency, and its number is an i64 at offset 0. Saves are always written as version 2, which firmware from before the efficiency refuses as `:unknown_version`.
+
 The averager's own settings aren't there, since `restore` is given today's. Any later version has to keep the version, the size and the checksum in their places, so that it can be told from damage.
 
 Even with a right checksum, a save is damaged if it has any of these:
-- a size that doesn't match its hours, or settings that aren't allowed
+- a size that doesn't match its hours, or an efficiency or another setting that isn't allowed
 - an hour with no minutes or over 62, more good ones than reported, or more capped than good
-- a total that's negative, NaN, between 0 and 1, or above 1.2e10 for each good minute
+- a total that's negative, NaN, between 0 and 1, or above 1.2e12 / `efficiency_percent`, rounded down, for each good minute
 - an hour outside the range of a `Moment`, or times that don't fit each other or the hour being filled
 - more lost and waiting hours than serial numbers used, or 2^63 or more of those
 

@@ -61,11 +61,13 @@ pub type Hour<n> {
 
   // No reading, however odd, makes a total negative, infinite or NaN.
   claim every channel in 0..n {
-    0.0 <= @totals.channels[channel] <= 1.2e10 * F64(@good_minutes)
+    0.0 <= @totals.channels[channel] <= 2.4e10 * F64(@good_minutes)
   }
 
   // So restoring never takes a real total for an impossible one.
-  claim every channel in 0..n { is_possible_total(@totals.channels[channel], @good_minutes) }
+  claim every channel in 0..n {
+    is_possible_total(@totals.channels[channel], @good_minutes, @settings.efficiency_percent)
+  }
 
 internal fn Hour.new<n>(number: Int, settings: Settings, serial: u64 = 0) -> Hour<n> {
   claim result.number == number and result.settings == settings and result.serial == serial
@@ -85,7 +87,7 @@ internal fn Hour.new<n>(number: Int, settings: Settings, serial: u64 = 0) -> Hou
   }
 }
 
-// Returns none if no minutes could have added up to that tally.
+// Returns none if no minutes could have added up to that tally, with those settings.
 internal fn Hour.restored<n>(
   number: Int,
   settings: Settings,
@@ -101,12 +103,16 @@ internal fn Hour.restored<n>(
   }
 
   claim every real: Hour<n> {
-    if identical(real.tally(), tally) { result is not none }
+    if real.settings == settings and identical(real.tally(), tally) { result is not none }
   }
 
   Tally { reported_minutes, good_minutes, capped_minutes, totals } = tally
   if not (0 <= capped_minutes <= good_minutes <= reported_minutes <= max_minutes) { return none }
-  if not totals.channels.all(total => is_possible_total(total, good_minutes)) { return none }
+  percent = settings.efficiency_percent
+  if not totals.channels.all(total => is_possible_total(total, good_minutes, percent)) {
+    return none
+  }
+
   Hour {
     number,
     settings,
@@ -120,16 +126,22 @@ internal fn Hour.restored<n>(
   }
 }
 
-// A corrected count is 0 or at least 1, and is under 1.2e10. Not even a 0 is ever negative.
-fn is_possible_total(total: F64, good_minutes: Int) -> Bool {
-  total.bits() == 0 or 1.0 <= total <= 1.2e10 * F64(good_minutes)
+// A corrected count is 0 or at least 1, as its raw count is. Not even a 0 is ever negative.
+fn is_possible_total(total: F64, good_minutes: Int, percent: EfficiencyPercent) -> Bool {
+  total.bits() == 0 or 1.0 <= total <= F64(efficiency.max_count(percent)) * F64(good_minutes)
 }
 
-proof fn total_stays_possible(total: F64, good_minutes: Int, raw: u32, corrected: F64) {
-  require 0 <= good_minutes < max_minutes, is_possible_total(total, good_minutes)
-  require F64(raw) <= corrected <= 2.72 * F64(raw)
+proof fn total_stays_possible(
+  total: F64,
+  good_minutes: Int,
+  percent: EfficiencyPercent,
+  raw: u32,
+  corrected: F64,
+) {
+  require 0 <= good_minutes < max_minutes, is_possible_total(total, good_minutes, percent)
+  require F64(raw) <= corrected <= 272.0 * F64(raw) / F64(percent)
 
-  claim is_possible_total(total + corrected, good_minutes + 1)
+  claim is_possible_total(total + corrected, good_minutes + 1, percent)
 }
 
 internal fn Hour.add<n>(edit self, minute: Minute<n>) -> Outcome<n> {
@@ -155,11 +167,16 @@ internal fn Hour.add<n>(edit self, minute: Minute<n>) -> Outcome<n> {
   correction = @settings.beam.correct(minute.counts, minute.flow_ml_per_minute)
   corrected = efficiency.allow_for(@settings.efficiency_percent, correction.counts, minute.counts)
   prove every channel in 0..n {
-    is_possible_total(@totals.channels[channel] + corrected.channels[channel], @good_minutes + 1)
+    is_possible_total(
+      @totals.channels[channel] + corrected.channels[channel],
+      @good_minutes + 1,
+      @settings.efficiency_percent,
+    )
   } by {
     total_stays_possible(
       @totals.channels[channel],
       @good_minutes,
+      @settings.efficiency_percent,
       minute.counts[channel],
       corrected.channels[channel],
     )

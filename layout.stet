@@ -3,9 +3,15 @@
 import crc
 import ./coincidence { Beam, Positive }
 import ./counts { Counts }
+import ./efficiency { EfficiencyPercent }
 import ./hour { Hour, MinGoodMinutes, Settings, Tally }
 
-const version: u32 = 1
+const version: u32 = 2
+
+// Saves of this version are still read. Their hours have no efficiency, and their numbers take
+// eight bytes. The efficiency now has four of those, so that a save needs no more flash than it
+// did.
+const old_version: u32 = 1
 
 const header_size = 68
 const checksum_size = 4
@@ -59,7 +65,7 @@ pub fn save_size<n>(hours: Int) -> Int {
 pub fn write_header<n>(edit area: [u8], header: Header) {
   proved require has_room<n>(area, header.hours())
 
-  claim holds_header<n>(area, header)
+  claim holds_header<n>(area, header) and has_this_version(area)
   claim every at in header_size..area.size { area[at] == (old area)[at] }
 
   area.store_le32(0, version)
@@ -76,7 +82,8 @@ pub fn write_header<n>(edit area: [u8], header: Header) {
 
 // An hour's serial number isn't written, since it follows from its place.
 pub fn write_hour<n>(edit area: [u8], index: Size, held: Hour<n>) {
-  proved require has_room<n>(area, index + 1)
+  proved require has_room<n>(area, index + 1) and has_this_version(area)
+  proved require i32.of(held.number) is not none
 
   claim holds_hour(area, index, held)
   claim area[..hour_offset<n>(index)] == (old area)[..hour_offset<n>(index)]
@@ -95,7 +102,8 @@ pub fn write_hour<n>(edit area: [u8], index: Size, held: Hour<n>) {
     area.store_le64(at + 24 + 8 * channel, held.totals.channels[channel].bits())
   }
 
-  area.store_le64(at, u64.wrap(held.number))
+  area.store_le32(at, u32.wrap(held.number))
+  area.store_le32(at + 4, u32(held.settings.efficiency_percent))
   area.store_le32(at + 8, held.settings.beam.transit_ns)
   area.store_le32(at + 12, held.settings.beam.at_flow_ml_per_minute)
   area.store_le32(at + 16, held.settings.disqualifying_flags)
@@ -120,8 +128,8 @@ pub fn write_checksum<n>(edit area: [u8], hours: Size) {
 // What the area gives as its save's number, which means nothing unless the save is usable.
 pub fn save_number(area: [u8]) -> u64 { area.le64(16) else 0 }
 
-// Reads the header of the save at the start of the area, if that's whole, and has this version and
-// n channels.
+// Reads the header of the save at the start of the area, if that's whole, and has a known version
+// and n channels.
 pub fn read_header<n>(area: [u8]) -> Header fails Unusable {
   claim if succeeds {
     holds_header<n>(area, result) and holds_checksum<n>(area, result.hours())
@@ -141,7 +149,7 @@ pub fn read_header<n>(area: [u8]) -> Header fails Unusable {
   if not (12 + checksum_size <= size <= u64(area.size)) { fail :damaged }
   end = Int(size) - checksum_size
   if crc.crc32(0, area[..end]) != area.load_le32(end) { fail :damaged }
-  if area.load_le32(0) != version { fail :unknown_version }
+  if area.load_le32(0) != version and area.load_le32(0) != old_version { fail :unknown_version }
   if end < header_size { fail :damaged }
   if area.load_le32(12) != n { fail :other_channels }
 
@@ -180,6 +188,12 @@ pub fn read_hour<n>(area: [u8], index: Size, serial: u64) -> Hour<n>? {
   }
 
   at = hour_offset<n>(index)
+  (number, percent) = if area.load_le32(0) == old_version {
+    (Int.wrap(area.load_le64(at)), 100)
+  } else {
+    (Int(i32.wrap(area.load_le32(at))), Int(area.load_le32(at + 4)))
+  }
+
   settings = Settings {
     beam: Beam {
       transit_ns: try Positive.of(area.load_le32(at + 8)),
@@ -187,6 +201,7 @@ pub fn read_hour<n>(area: [u8], index: Size, serial: u64) -> Hour<n>? {
     },
     disqualifying_flags: area.load_le32(at + 16),
     min_good_minutes: try MinGoodMinutes.of(Int(area[at + 20])),
+    efficiency_percent: try EfficiencyPercent.of(percent),
   }
 
   var channels = [0.0; n]
@@ -194,7 +209,7 @@ pub fn read_hour<n>(area: [u8], index: Size, serial: u64) -> Hour<n>? {
     channels[channel] = F64.from_bits(area.load_le64(at + 24 + 8 * channel))
   }
 
-  Hour.restored(Int.wrap(area.load_le64(at)), settings, serial, Tally {
+  Hour.restored(number, settings, serial, Tally {
     reported_minutes: Int(area[at + 21]),
     good_minutes: Int(area[at + 22]),
     capped_minutes: Int(area[at + 23]),
@@ -210,9 +225,11 @@ pub spec fn has_room<n>(area: [u8], hours: Int) -> Bool {
   0 <= hours and end_of_hours<n>(hours) + checksum_size <= area.size
 }
 
+pub spec fn has_this_version(area: [u8]) -> Bool { area.le32(0) == version }
+
 pub spec fn holds_header<n>(area: [u8], header: Header) -> Bool {
   has_room<n>(area, header.hours())
-    and area.load_le32(0) == version
+    and (area.load_le32(0) == version or area.load_le32(0) == old_version)
     and area.load_le64(4) == end_of_hours<n>(header.hours()) + checksum_size
     and area.load_le32(12) == n
     and area.load_le64(16) == header.save_number
@@ -228,7 +245,12 @@ pub spec fn holds_hour<n>(area: [u8], index: Int, held: Hour<n>) -> Bool {
   at = end_of_hours<n>(index)
   0 <= index
     and has_room<n>(area, index + 1)
-    and Int.wrap(area.load_le64(at)) == held.number
+    and (if area.load_le32(0) == old_version {
+      Int.wrap(area.load_le64(at)) == held.number and held.settings.efficiency_percent == 100
+    } else {
+      i32.wrap(area.load_le32(at)) == held.number
+        and area.load_le32(at + 4) == held.settings.efficiency_percent
+    })
     and area.load_le32(at + 8) == held.settings.beam.transit_ns
     and area.load_le32(at + 12) == held.settings.beam.at_flow_ml_per_minute
     and area.load_le32(at + 16) == held.settings.disqualifying_flags

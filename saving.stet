@@ -68,7 +68,7 @@ pub fn Averager.save<n, capacity>(edit self, edit buffer: [u8]) -> Size fails Bu
       and identical(self, Averager { ..old self, save_number: old @save_number +% 1 })
   }
 
-  claim if succeeds { @is_saved_in(buffer) }
+  claim if succeeds { @is_saved_in(buffer) and layout.has_this_version(buffer) }
 
   header = Header { ..@header(), save_number: @save_number +% 1 }
   size = layout.save_size<n>(header.hours())
@@ -77,6 +77,7 @@ pub fn Averager.save<n, capacity>(edit self, edit buffer: [u8]) -> Size fails Bu
   layout.write_header<n>(edit buffer, header)
   for index in 0..header.hours() {
     invariant layout.holds_header<n>(buffer, header) and @has_hours_in(buffer, index)
+    invariant layout.has_this_version(buffer)
     invariant every at in size..buffer.size { buffer[at] == (old buffer)[at] }
 
     spec before = buffer

@@ -1,7 +1,7 @@
 // Saves that have a right checksum, but that no averager wrote. The offsets are README.md's.
 import crc
 import particles { Averager, NoUsableSave, Unusable }
-import ./station { add_range, at, minute_at, saved, settings }
+import ./station { add_range, at, minute_at, saved, settings, settings_at }
 
 const waiting_at = 68
 const filling_at = 68 + 2 * 48
@@ -37,9 +37,9 @@ test "a field can be forged" {
 }
 
 test "a whole save of another version is unknown, whatever its size" {
-  expect refusal(forged(real_save(), 0, 4, each(0, 2))) == Unusable.unknown_version
+  expect refusal(forged(real_save(), 0, 4, each(0, 3))) == Unusable.unknown_version
   size = each(16, 4000)
-  expect refusal(forged(forged(List.filled(size, u8(7)), 0, 4, 2), 4, 8, u64(size)))
+  expect refusal(forged(forged(List.filled(size, u8(7)), 0, 4, 3), 4, 8, u64(size)))
     == Unusable.unknown_version
 }
 
@@ -51,8 +51,12 @@ test "a save that's too short for its header is damaged" {
 test "an hour with impossible figures is damaged, wherever it is" {
   hour_at = each(waiting_at, waiting_at + 48, filling_at)
   impossible: List<(Int, Int, u64)> = [
-    (0, 8, 1 << 40),  // It's after the last Moment,
-    (0, 8, 1 << 63),  // or before the first.
+    (0, 4, 1 << 30),  // It's after the last Moment,
+    (0, 4, 1 << 31),  // or before the first.
+    (4, 4, 49),       // An efficiency that's too low,
+    (4, 4, 121),      // or too high,
+    (4, 4, 356),      // even if its first byte is 100
+    (4, 4, 0),        // No efficiency
     (8, 4, 0),        // No transit time
     (12, 4, 0),       // No flow
     (20, 1, 0),       // A minimum that's too low,
@@ -72,6 +76,24 @@ test "an hour with impossible figures is damaged, wherever it is" {
     expect refusal(forged(real_save(), hour_at + 24 + 8 * channel, 8, total.bits()))
       == Unusable.damaged
   }
+}
+
+test "a total is only as possible as its hour's efficiency makes it" {
+  (percent, most) = each((50, 2.4e10), (100, 1.2e10), (120, 1e10))
+  var averager = Averager<3, 2>.new(settings_at(percent))
+  _ = averager.add(minute_at(at(6, 0)))
+  save = saved(edit averager)
+  expect refusal(forged(save, 68 + 24, 8, most.bits())) is none
+  expect refusal(forged(save, 68 + 24, 8, (most + 1.0).bits())) == Unusable.damaged
+}
+
+test "in version 1, all eight bytes of an hour's number count" {
+  var save = forged(real_save(), 0, 4, 1)
+  hours_at = [waiting_at, waiting_at + 48, filling_at]
+  for hour_at in hours_at { save = forged(save, hour_at + 4, 4, 0) }
+  expect refusal(save) is none
+  expect refusal(forged(save, each(hours_at) + 4, 4, each(100, 1 << 8, 1 << 31)))
+    == Unusable.damaged
 }
 
 test "an hour of no minutes is damaged" {

@@ -1,6 +1,6 @@
 import codec
 import particles { Averager, BufferTooSmall, Minute }
-import ./station { add_range, at, erased, minute_at, saved, settings, waiting }
+import ./station { add_range, at, erased, minute_at, saved, settings, settings_at, waiting }
 
 test "with 32 channels and no hour waiting, a save fits in 512 bytes, and takes no more room" {
   var averager = Averager<32, 168>.new(settings), buffer = erased(512)
@@ -28,7 +28,7 @@ test "the size that's given beforehand is just enough for a full averager" {
 
 // The bytes were worked out from README.md's table by another program.
 test "a save is laid out as README.md says" {
-  var averager = Averager<3, 1>.new(settings)
+  var averager = Averager<3, 1>.new(settings_at(80))
   _ = averager.add(minute_at(at(6, 0)))
   _ = averager.add(Minute { ..minute_at<3>(at(7, 0)), flow_ml_per_minute: 0 })
   _ = averager.add(Minute { ..minute_at<3>(at(7, 1)), counts: [0, 0, 0] })
@@ -37,13 +37,13 @@ test "a save is laid out as README.md says" {
   _ = averager.add(minute_at(at(8, 0), particles.laser_fault))
   expect codec.hex(saved(edit averager))
     == [
-      "01000000 a800000000000000 03000000 0100000000000000 0007713d76640600 0080dd3976640600",
+      "02000000 a800000000000000 03000000 0100000000000000 0007713d76640600 0080dd3976640600",
       "0200000000000000 0100000000000000 0100000000000000 01000000",
-      "5fa0070000000000 70170000 b0040000 07000000 2d 03 02 01",
-      "0bccba71d8daef40 d3e03c44e81ca340 8f414fe8474f2040",
-      "60a0070000000000 70170000 b0040000 07000000 2d 01 00 00",
+      "5fa00700 50000000 70170000 b0040000 07000000 2d 03 02 01",
+      "87bf1447c7e8f340 08194c5522e4a740 f21163e219632440",
+      "60a00700 50000000 70170000 b0040000 07000000 2d 01 00 00",
       "0000000000000000 0000000000000000 0000000000000000",
-      "44770eef",
+      "6959f968",
     ].join("").replace(" ", "")
 }
 
