@@ -1,5 +1,7 @@
 // Compares the package with a plain model, which stores every minute and works each hour out anew.
-import particles { Averager, Beam, Hour, Minute, NoUsableSave, OutOfOrder, Outcome, Settings }
+import particles {
+  Averager, Beam, EfficiencyPercent, Hour, Minute, NoUsableSave, OutOfOrder, Outcome, Settings,
+}
 import random
 import ./station { erased, saved }
 
@@ -40,13 +42,19 @@ type Step =
   | tear(u8)
   | reboot(Changes?)
 
-data Changes { beam: Beam?, disqualifying_flags: Flags, minimum: Minimum }
+data Changes {
+  beam: Beam?,
+  disqualifying_flags: Flags,
+  minimum: Minimum,
+  efficiency: EfficiencyPercent?,
+}
 
 fn Changes.settings(self) -> Settings {
   Settings {
     beam: @beam else usual_beam,
     disqualifying_flags: @disqualifying_flags,
     min_good_minutes: @minimum,
+    efficiency_percent: @efficiency else 100,
   }
 }
 
@@ -161,7 +169,9 @@ fn entry_for(minute: Minute<2>, settings: Settings) -> Entry {
   flow = i128(minute.flow_ml_per_minute)
   busy = raw * settings.beam.transit_ns * settings.beam.at_flow_ml_per_minute
   load = if busy == 0 { 0.0 } else { F64(busy) / F64(flow) / 60e9 }
-  factor = plain_factor(load)
+
+  // No count is corrected to below its raw count, whatever the efficiency.
+  factor = max(plain_factor(load) * 100.0 / F64(settings.efficiency_percent), 1.0)
   Entry {
     clock_minute,
     corrected: [F64(minute.counts[0]) * factor, F64(minute.counts[1]) * factor],
@@ -324,8 +334,9 @@ test "it behaves like the model" (
   beam: Beam?,
   disqualifying_flags: Flags,
   minimum: Minimum,
+  efficiency: EfficiencyPercent?,
 ) {
-  settings = Settings { beam: beam else usual_beam, disqualifying_flags, min_good_minutes: minimum }
+  settings = Changes { beam, disqualifying_flags, minimum, efficiency }.settings()
   compare_with_model(settings, Moment.from_seconds(era.seconds), steps)
 }
 
@@ -333,7 +344,7 @@ test "it behaves like the model" (
 test "a day at a station is like the model's" {
   era = each(Era.all)
   minimum = each(45, 60)
-  has_power_cuts = each(false, true)
+  (has_power_cuts, efficiency_percent) = each((false, 100), (true, 100), (true, 115))
   var rng = random.new(u64(10 * minimum + Int(era))), steps = List<Step>()
   for number in 0..24 * 60 {
     // One hour in three has no faults, and the uplink is down for a third of the day.
@@ -355,6 +366,12 @@ test "a day at a station is like the model's" {
     if is_uplink_up and rng.chance(0.03) { steps.push(:confirm(u8(rng.below(2)))) }
   }
 
-  settings = Settings { beam: usual_beam, disqualifying_flags: 0b011, min_good_minutes: minimum }
+  settings = Settings {
+    beam: usual_beam,
+    disqualifying_flags: 0b011,
+    min_good_minutes: minimum,
+    efficiency_percent,
+  }
+
   compare_with_model(settings, Moment.from_seconds(era.seconds).round_down(1h) - 1m, steps)
 }

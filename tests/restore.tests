@@ -1,5 +1,9 @@
-import particles { Area, Averager, Beam, Minute, NoUsableSave, OutOfOrder, Settings }
-import ./station { add_range, at, bits_of, erased, in_full, minute_at, saved, settings, waiting }
+import particles {
+  Area, Averager, Beam, EfficiencyPercent, Minute, NoUsableSave, OutOfOrder, Settings,
+}
+import ./station {
+  add_range, at, bits_of, erased, in_full, minute_at, saved, settings, settings_at, waiting,
+}
 
 fn half_hour_saved() -> List<u8> {
   var averager = Averager<3, 24>.new(settings)
@@ -175,11 +179,11 @@ type Pause = Int where -2 <= it <= 70
 type Call = add(Pause, [u32; 3], u32, Bool) | wait(Pause) | upload | restart
 
 // Returns every answer that the calls get, and all that can be seen after each.
-fn answers(calls: [Call], has_power_cuts: Bool) -> List<Text> {
-  var averager = Averager<3, 2>.new(settings), now = at(6, 0), seen = List<Text>()
+fn answers(calls: [Call], percent: EfficiencyPercent, has_power_cuts: Bool) -> List<Text> {
+  var averager = Averager<3, 2>.new(settings_at(percent)), now = at(6, 0), seen = List<Text>()
   for call in calls {
     if has_power_cuts {
-      averager = Averager<3, 2>.restore(saved(edit averager), [], settings).averager
+      averager = Averager<3, 2>.restore(saved(edit averager), [], settings_at(percent)).averager
     }
 
     match call {
@@ -214,6 +218,11 @@ fn answers(calls: [Call], has_power_cuts: Bool) -> List<Text> {
   seen
 }
 
-test "a save and a restore before every call change no bit of any answer" (calls: List<Call>) {
-  expect answers(calls, true) == answers(calls, false)
+test "a save and a restore before every call change no bit of any answer" (
+  calls: List<Call>,
+  efficiency: EfficiencyPercent,
+) {
+  for percent in [100, efficiency] {
+    expect answers(calls, percent, true) == answers(calls, percent, false)
+  }
 }
