@@ -61,7 +61,7 @@ pub type Hour<n> {
 
   // No reading, however odd, makes a total negative, infinite or NaN.
   claim every channel in 0..n {
-    0.0 <= @totals.channels[channel] <= 2.4e10 * F64(@good_minutes)
+    is_bounded(@totals.channels[channel], @good_minutes, @settings.efficiency_percent)
   }
 
   // So restoring never takes a real total for an impossible one.
@@ -131,6 +131,16 @@ fn is_possible_total(total: F64, good_minutes: Int, percent: EfficiencyPercent) 
   total.bits() == 0 or 1.0 <= total <= F64(efficiency.max_count(percent)) * F64(good_minutes)
 }
 
+spec fn is_bounded(total: F64, good_minutes: Int, percent: EfficiencyPercent) -> Bool {
+  0.0 <= total <= (if percent >= 100 { 1.2e10 } else { 2.4e10 }) * F64(good_minutes)
+}
+
+proof fn possible_totals_are_bounded(total: F64, good_minutes: Int, percent: EfficiencyPercent) {
+  require 0 <= good_minutes <= max_minutes, is_possible_total(total, good_minutes, percent)
+
+  claim is_bounded(total, good_minutes, percent) by { cases percent }
+}
+
 proof fn total_stays_possible(
   total: F64,
   good_minutes: Int,
@@ -139,9 +149,30 @@ proof fn total_stays_possible(
   corrected: F64,
 ) {
   require 0 <= good_minutes < max_minutes, is_possible_total(total, good_minutes, percent)
-  require F64(raw) <= corrected <= 272.0 * F64(raw) / F64(percent)
+  require efficiency.is_plausible(corrected, raw, percent)
 
   claim is_possible_total(total + corrected, good_minutes + 1, percent)
+  claim is_bounded(total + corrected, good_minutes + 1, percent)
+
+  most = efficiency.max_count(percent)
+  prove 10_000_000_000 <= most <= 24_000_000_000 and most * percent >= 1_199_999_999_000
+  prove corrected <= F64(most) - 1.0
+  if total.bits() == 0 {
+    prove total == 0.0
+    prove total + corrected <= F64(most) * F64(good_minutes + 1)
+  } else {
+    prove 1.0 <= total <= 2e12
+    prove total + corrected <= F64(most) * F64(good_minutes + 1)
+  }
+
+  if raw == 0 {
+    prove corrected == 0.0
+    prove if total.bits() == 0 { (total + corrected).bits() == 0 }
+  } else {
+    prove total + corrected >= 1.0
+  }
+
+  possible_totals_are_bounded(total + corrected, good_minutes + 1, percent)
 }
 
 internal fn Hour.add<n>(edit self, minute: Minute<n>) -> Outcome<n> {
@@ -158,6 +189,16 @@ internal fn Hour.add<n>(edit self, minute: Minute<n>) -> Outcome<n> {
     }
   }
 
+  claim if result is :good(counts) | :capped(counts) {
+    every channel in 0..n {
+      efficiency.is_plausible(
+        counts.channels[channel],
+        minute.counts[channel],
+        @settings.efficiency_percent,
+      )
+    }
+  }
+
   claim @has_tallied(result, old self)
 
   @reported_minutes += 1
@@ -167,11 +208,20 @@ internal fn Hour.add<n>(edit self, minute: Minute<n>) -> Outcome<n> {
   correction = @settings.beam.correct(minute.counts, minute.flow_ml_per_minute)
   corrected = efficiency.allow_for(@settings.efficiency_percent, correction.counts, minute.counts)
   prove every channel in 0..n {
+    identical(corrected.channels[channel], corrected_count(minute, @settings, channel))
+  }
+
+  prove every channel in 0..n {
     is_possible_total(
       @totals.channels[channel] + corrected.channels[channel],
       @good_minutes + 1,
       @settings.efficiency_percent,
     )
+      and is_bounded(
+        @totals.channels[channel] + corrected.channels[channel],
+        @good_minutes + 1,
+        @settings.efficiency_percent,
+      )
   } by {
     total_stays_possible(
       @totals.channels[channel],

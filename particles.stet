@@ -170,6 +170,16 @@ pub fn Averager.add<n, capacity>(edit self, minute: Minute<n>) -> Outcome<n> fai
     every channel in 0..n { corrected.channels[channel] >= F64(minute.counts[channel]) }
   }
 
+  claim if succeeds and result is :good(corrected) | :capped(corrected) {
+    every channel in 0..n {
+      efficiency.is_plausible(
+        corrected.channels[channel],
+        minute.counts[channel],
+        applied.efficiency_percent,
+      )
+    }
+  }
+
   claim if succeeds {
     @current is some(open)
       and open.number == hour_number
