@@ -1,6 +1,6 @@
 // This file is only here for its proofs, and the package's users can't import it. A rule about
 // several calls is a function that makes them.
-import ./particles { Area, Averager, Counts, Hour, Minute, Outcome, Settings }
+import ./particles { Area, Averager, Counts, EfficiencyPercent, Hour, Minute, Outcome, Settings }
 
 // These are the sizes that README.md gives its times for.
 const channels = 32
@@ -186,6 +186,48 @@ pub fn hour_of(edit averager: Averager<channels, capacity>, minute: Minute<chann
 
   _ = averager.add(minute) catch _ { return none }
   averager.current?.start()
+}
+
+// The efficiency never changes which minutes are good or capped, or which hours are valid.
+pub fn judge_alike(
+  settings: Settings,
+  efficiency_percent: EfficiencyPercent,
+  minutes: [Minute<channels>],
+) -> Bool {
+  proved require minutes.size <= 62
+
+  claim result
+
+  var ours = Hour<channels>.new(0, settings)
+  var theirs = Hour<channels>.new(0, Settings { ..settings, efficiency_percent })
+  for done, minute in minutes {
+    invariant ours.settings == settings
+      and theirs.settings == Settings { ..settings, efficiency_percent }
+    invariant ours.reported_minutes == done and theirs.reported_minutes == done
+    invariant ours.good_minutes == theirs.good_minutes
+      and ours.capped_minutes == theirs.capped_minutes
+
+    match (ours.add(minute), theirs.add(minute)) {
+      (:good(_), :good(_)) | (:capped(_), :capped(_)) | (:dropped, :dropped) => {}
+      else => return false
+    }
+  }
+
+  ours.is_valid() == theirs.is_valid()
+}
+
+// At 100%, a minute gets the coincidence correction alone, to the last bit.
+pub fn correct_at_100(
+  edit averager: Averager<channels, capacity>,
+  minute: Minute<channels>,
+) -> Outcome<channels>? {
+  claim if result is some(:good(counts) | :capped(counts))
+      and averager.current is some(open)
+      and open.settings.efficiency_percent == 100 {
+    identical(counts, open.settings.beam.correct(minute.counts, minute.flow_ml_per_minute).counts)
+  }
+
+  averager.add(minute) catch _ { return none }
 }
 
 // A call finishes at most one hour. So it takes 2^63 of them, from a new averager on, before
