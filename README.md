@@ -1,5 +1,5 @@
 # particles
-Corrects an optical particle counter's counts for coincidence loss, and rolls them into hourly averages for a station to upload. Minutes with fault flags are dropped, and an hour with too few good ones is marked invalid. A station can save the averager, and carry on after a power cut. It's made for a sampling loop: it has a fixed size, uses no heap, reads no clock and does no I/O.
+Corrects an optical particle counter's counts for coincidence loss and for its counting efficiency, and rolls them into hourly averages for a station to upload. Minutes with fault flags are dropped, and an hour with too few good ones is marked invalid. A station can save the averager, and carry on after a power cut. It's made for a sampling loop: it has a fixed size, uses no heap, reads no clock and does no I/O.
 
 Add it to your program with `stet add DIR station/particles`, where DIR is this folder.
 
@@ -10,6 +10,7 @@ const settings = Settings {
   beam: Beam { transit_ns: 6000, at_flow_ml_per_minute: 1200 },
   disqualifying_flags: particles.laser_fault | particles.flow_fault | particles.saturation,
   min_good_minutes: 45,
+  efficiency_percent: 92,  // From the counter's certificate. It's 100 if it's left out.
 }
 
 // The counter has 3 size channels, and up to 24 finished hours can wait for upload.
@@ -35,7 +36,8 @@ fn Station.save(edit self, edit flash: Flash) -> Bool {
   true
 }
 
-// One pass of the sampling loop, which runs even when the counter sends nothing.
+// One pass of the sampling loop, which runs even when the counter sends nothing. The clock has to be
+// set before the first.
 fn Station.step(edit self, minute: Minute<3>?, now: Moment, edit flash: Flash) {
   if minute is some(arrived) { record(edit @averager, arrived, now) }
   @averager.finish_if_over(now)
@@ -79,7 +81,8 @@ fn Flash.write(edit self, area: Area, bytes: [u8]) -> Bool {
 // Stands in for the uplink. Returns true if the server has the hour.
 fn upload(hour: Hour<3>) -> Bool {
   fine = hour.averages().map(averages => averages.channels[0].to_fixed(1)) else "invalid"
-  Console.print("{hour.start()}: {fine}, with {hour.capped_minutes} minutes capped")
+  percent = hour.settings.efficiency_percent
+  Console.print("{hour.start()}: {fine} at {percent}%, with {hour.capped_minutes} minutes capped")
   true
 }
 
@@ -96,7 +99,7 @@ fn main() {
   }
 }
 ```
-That prints `2027-01-07T06:00:00.000Z: 24060.0, with 0 minutes capped`. demo/main.stet has a morning with smoke, a pump failure, an uplink that's down, a power cut and a shutdown. Build it with `stet build demo/main.stet -o tmp/demo`.
+That prints `2027-01-07T06:00:00.000Z: 26152.2 at 92%, with 0 minutes capped`. demo/main.stet has a morning with smoke, a pump failure, an uplink that's down, a power cut and a shutdown. Build it with `stet build demo/main.stet -o tmp/demo`.
 
 ## Calls
 | Call | What it does |
@@ -111,9 +114,9 @@ That prints `2027-01-07T06:00:00.000Z: 24060.0, with 0 minutes capped`. demo/mai
 | `Averager<n, capacity>.max_save_size()` | Returns the most bytes that a save can need. `save_buffer()` returns an array of that size, a `SaveBuffer<n, capacity>`. |
 | `Averager<n, capacity>.restore(first, second, settings)` | Returns the `averager` from the later of the two areas' usable saves, and the `area` that held it. If there's none, it fails with `NoUsableSave`, whose `first` and `second` are each `:blank`, `:damaged`, `:unknown_version` or `:other_channels`. |
 
-An `Hour` has `start()`, `is_valid()`, `averages()`, `serial`, `totals`, `good_minutes`, `capped_minutes` and `reported_minutes`. Averages are corrected counts per good minute, and an invalid hour has none. Totals and averages are `Counts`, which can be added and scaled channel by channel. A counter that drifts against the clock can give an hour 59 or 61 minutes. The hour that's being filled is `averager.current`.
+An `Hour` has `start()`, `is_valid()`, `averages()`, `serial`, `totals`, `good_minutes`, `capped_minutes`, `reported_minutes` and the `settings` that it began with. Upload its `settings.efficiency_percent`, which its totals and averages already allow for. Averages are corrected counts per good minute, and an invalid hour has none. Totals and averages are `Counts`, which can be added and scaled channel by channel. A counter that drifts against the clock can give an hour 59 or 61 minutes. The hour that's being filled is `averager.current`.
 
-The averager trusts the times that it's given. So put `start` and `now` on the same clock, and keep out minutes from the future, as `record` does.
+The averager trusts the times that it's given. So put `start` and `now` on the same clock, and keep out minutes from the future, as `record` does. **The loop needs the clock to be set before it runs.** One that starts again from 1970 at each boot looks as if it was set back, so the restored hour would be finished early, and minutes would go into the wrong hours.
 
 The averager is a plain value with no lock. If another task does the uploading, hand it the `Hour`, and confirm it from the sampling loop.
 
@@ -126,6 +129,10 @@ Write saves to two areas of flash in turn, beginning with the one that `restore`
 - The waiting hours, and the one being filled, keep the settings that they began with. Those given to `restore` apply from the next hour that begins.
 - If more hours wait than now fit, the oldest are pushed out and counted as lost.
 - Saves are ordered by a number that the averager counts up, so call `save` on the averager itself, and not on a copy. A new averager counts from the start again. If you begin one while an area still has a usable save, erase both areas first.
+
+With that order, no power cut gives the server two different reports under one serial number. The promise has two limits:
+- **When restoring is refused, the station logs why and starts anew,** since measuring matters more than its serial numbers. They start over from 0, and the hours in the refused saves are gone without being counted as lost.
+- **Flash that decays after it's written is outside it.** One save before an upload is enough. If that save is damaged later, before there's another, restoring goes back to one in which the hour may be unfinished, and it may then be reported differently under the same number.
 
 ### The layout of a save
 Numbers are little-endian. Times are in microseconds from the start of 1970, and -2^60 stands for none. A save with h hours of n channels takes 72 + h × (24 + 8n) bytes, which is 352 for 32 channels and no hour waiting. Bytes after its end are ignored.
@@ -171,6 +178,13 @@ A particle is counted only if the beam is empty when it arrives, so `raw = true 
 
 Raw counts peak at a factor of e, about 2.72. A minute beyond that peak, or with counts but no flow, is *capped*: it gets that factor, and its true counts may be higher. If its flags are clean it's still good, so upload `capped_minutes` with the averages.
 
+### The counter's efficiency
+`efficiency_percent` is how many particles the counter sees for the reference counter's 100. It's one whole number for all channels, from 50 to 120, and `EfficiencyPercent.of(number)` returns none for any other. After the correction for coincidence, each channel is multiplied by 100 and divided by it. Those are the counts that `add` returns, and that go into the hour. `Beam.correct` gives the correction for coincidence alone.
+
+**A corrected count is never below its raw count, so an efficiency above 100% only takes back what the correction for coincidence added.** At 110%, a raw 1,500,000 in smoke becomes 1,646,231.3, but a raw 24,000 in clean air stays 24,000, and not 21,872.7. So a counter that overcounts still reads high in clean air. NOTES.md asks the owner about that.
+
+To apply a new certificate, save, and restore with the new settings. The hour that's being filled keeps the old efficiency.
+
 ## Speed
 With 32 channels, bench/main.stet measured about 0.2 µs to add a minute, and 0.6 µs close to the peak, on an x86-64 server. The correction takes at most 32 steps. With 168 hours waiting, bench/saves.stet measured about 4 µs to save their 47 KB, and 20 µs to restore them. Like `new`, `restore` returns the averager by value, so the stack needs room for it.
 
@@ -179,7 +193,9 @@ With 32 channels, bench/main.stet measured about 0.2 µs to add a minute, and 0.
 - An hour is valid exactly when the minutes in it that have no disqualifying bit reach the minimum, both by the settings that it began with. Only a valid hour has averages, and they're its totals divided by its good minutes.
 - Each channel's total is the sum of the good minutes' corrected counts, added in order as 64-bit floats. Those are the very counts that `add` returned. A total is never negative, infinite or NaN.
 - `capped_minutes` is the number of the hour's minutes for which `add` returned `:capped`.
-- A corrected count is never below its raw count, or above 2.72 times it.
+- A good minute's corrected count is its count after the correction for coincidence, times 100 and divided by the efficiency that its hour began with, or its raw count if that's more. At 100%, it's the correction for coincidence alone, to the last bit.
+- A corrected count is never below its raw count, or above 273 / `efficiency_percent` times it. At 100%, it's never above 2.72 times it.
+- The efficiency never changes which minutes are good or capped, or which hours are valid.
 
 **Time**
 - A minute is refused exactly when it starts over 30 seconds before the next one is due (NOTES.md says when that is). That changes nothing, and `behind` says how long before, to the nearest minute.
@@ -193,12 +209,13 @@ With 32 channels, bench/main.stet measured about 0.2 µs to add a minute, and 0.
 - Finished hours wait in order and unchanged. The oldest leaves only when it's confirmed, or when there's no room for a new one, and then `lost_hours()` goes up by one.
 - Hours are numbered in turn, so no two that an averager holds have the same `serial`. The numbers carry on after a restore. They start over with each new averager, and after 2^64 hours.
 - Whatever calls come between `next_upload` and `confirm_upload`, the confirmation forgets that very hour if it's still the oldest, and otherwise changes nothing.
-- Any other confirmation does nothing either, unless it has the oldest hour's serial number, start, validity, counts of minutes and totals.
+- Any other confirmation does nothing either, unless it has the oldest hour's serial number, start, validity, efficiency, counts of minutes and totals.
 
 **Saving and restoring**
 - A save is refused exactly when it doesn't fit, and then neither the buffer nor the averager changes. `max_save_size()` bytes are always enough. A save takes the bytes that the layout says, touches none after them, and changes nothing in the averager but its count of saves.
 - Restoring is refused exactly when neither area has a usable save. Otherwise it uses the only usable one, or the one with the later number, and says which. Each save's number follows the last that the averager made or was restored from.
-- A save that's written whole is usable, whatever bytes follow it, until 2^63 hours have been finished. Restoring it gives the same times, serial numbers and hours, to the last bit, and each hour has its own settings. With a smaller capacity only the oldest hours are gone, and each is counted as lost.
+- A save that's written whole is usable, at any efficiency and whatever bytes follow it, until 2^63 hours have been finished. Restoring it gives the same times, serial numbers and hours, to the last bit, and each hour has its own settings. With a smaller capacity only the oldest hours are gone, and each is counted as lost.
+- The hours that are restored from a save of version 1 are at 100%.
 - With the same settings and capacity, whatever calls follow, the restored averager answers each minute and shows each hour as the saved one would have. So the rules above hold across a save and a restore, as if what came after the save had never happened.
 
 **The sampling loop**
@@ -213,13 +230,14 @@ A save has an hour's figures, and not its minutes. So with other settings or ano
 The proofs rely on the claims of Stet's standard library, and on memory not running out. They show that a call ends, and not how soon. That's only measured, by the benchmarks.
 
 ## What's checked at run time
-- `Averager.new` and `restore` panic if the capacity is 0. A `Beam` can't have a 0 in it, and the minimum has to be from 1 to 60.
+- `Averager.new` and `restore` panic if the capacity is 0. A `Beam` can't have a 0 in it, the minimum has to be from 1 to 60, and the efficiency from 50 to 120.
 - `add`, `finish_if_over` and `restart` panic if the count of lost hours would reach 2^64. That's the one call of `panic` that `stet add` reports. The package has no unproved guards.
 
 ## What's only tested
-- That the correction is the right size and the same for each channel, and which minutes are capped. It's compared with bisection, and with a simulated counter, but not with a real instrument.
+- That the correction for coincidence is the right size and the same for each channel, and which minutes are capped. It's compared with bisection, and with a simulated counter, but not with a real instrument.
 - The example's `record`, in the demo: stray and repeated minutes change no upload, and it recovers from a clock that's set back.
 - That a save which is cut short, altered, or part new and part old is found to be damaged, so that a power cut leaves the new save or the one before it. Writes are stopped at each byte, and each bit is flipped. It rests on the checksum, which about one in 2^32 random mixtures would pass.
 - Which figures are refused as impossible, which reason each area is given, and that the bytes are laid out as the tables say.
+- That the saves which the package wrote before there was an efficiency still restore, with the hours that the same minutes make now. Two real ones are kept in the tests.
 - The example's order of saving and uploading, in the demo: with failed writes and power cuts, the server never gets two different reports under one serial number.
-- Mixed sequences of all the calls, against a plain model that stores every minute. They have times off the minute and before 1970, any beam and flow, confirmations that come late, twice or for an unfinished hour, torn writes, and reboots with new settings.
+- Mixed sequences of all the calls, against a plain model that stores every minute. They have times off the minute and before 1970, any beam, flow and efficiency, confirmations that come late, twice or for an unfinished hour, torn writes, and reboots with new settings.
