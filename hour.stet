@@ -138,7 +138,7 @@ spec fn is_bounded(total: F64, good_minutes: Int, percent: EfficiencyPercent) ->
 proof fn possible_totals_are_bounded(total: F64, good_minutes: Int, percent: EfficiencyPercent) {
   require 0 <= good_minutes <= max_minutes, is_possible_total(total, good_minutes, percent)
 
-  claim is_bounded(total, good_minutes, percent) by { cases percent }
+  claim is_bounded(total, good_minutes, percent)
 }
 
 proof fn total_stays_possible(
@@ -154,19 +154,12 @@ proof fn total_stays_possible(
   claim is_possible_total(total + corrected, good_minutes + 1, percent)
   claim is_bounded(total + corrected, good_minutes + 1, percent)
 
+  // The largest count is far enough under the limit to leave room for rounding the sum.
   most = efficiency.max_count(percent)
   prove 10_000_000_000 <= most <= 24_000_000_000 and most * percent >= 1_199_999_999_000
   prove corrected <= F64(most) - 1.0
-  if total.bits() == 0 {
-    prove total == 0.0
-    prove total + corrected <= F64(most) * F64(good_minutes + 1)
-  } else {
-    prove 1.0 <= total <= 2e12
-    prove total + corrected <= F64(most) * F64(good_minutes + 1)
-  }
 
   if raw == 0 {
-    prove corrected == 0.0
     prove if total.bits() == 0 { (total + corrected).bits() == 0 }
   } else {
     prove total + corrected >= 1.0

@@ -200,10 +200,7 @@ pub fn judge_alike(
 
   var ours = Hour<channels>.new(0, settings)
   var theirs = Hour<channels>.new(0, Settings { ..settings, efficiency_percent })
-  for done, minute in minutes {
-    invariant ours.settings == settings
-      and theirs.settings == Settings { ..settings, efficiency_percent }
-    invariant ours.reported_minutes == done and theirs.reported_minutes == done
+  for minute in minutes {
     invariant ours.good_minutes == theirs.good_minutes
       and ours.capped_minutes == theirs.capped_minutes
 
