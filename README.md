@@ -36,8 +36,8 @@ fn Station.save(edit self, edit flash: Flash) -> Bool {
   true
 }
 
-// One pass of the sampling loop, which runs even when the counter sends nothing. The clock has to be
-// set before the first.
+// One pass of the sampling loop, which runs even when the counter sends nothing. The clock has to
+// be set before the first.
 fn Station.step(edit self, minute: Minute<3>?, now: Moment, edit flash: Flash) {
   if minute is some(arrived) { record(edit @averager, arrived, now) }
   @averager.finish_if_over(now)
