@@ -193,13 +193,13 @@ With 32 channels, bench/main.stet measured about 0.2 µs to add a minute, and 0.
 - An hour is valid exactly when the minutes in it that have no disqualifying bit reach the minimum, both by the settings that it began with. Only a valid hour has averages, and they're its totals divided by its good minutes.
 - Each channel's total is the sum of the good minutes' corrected counts, added in order as 64-bit floats. Those are the very counts that `add` returned. A total is never negative, infinite or NaN.
 - `capped_minutes` is the number of the hour's minutes for which `add` returned `:capped`.
-- A good minute's corrected count is its count after the correction for coincidence, times 100 and divided by the efficiency that its hour began with, or its raw count if that's more. At 100%, it's the correction for coincidence alone, to the last bit.
-- A corrected count is never below its raw count, or above 273 / `efficiency_percent` times it. At 100%, it's never above 2.72 times it.
+- After the correction for coincidence, a good minute's count is multiplied by 100 and divided by the efficiency that its hour began with. If that's less than the raw count, the raw count is used. At 100%, this step changes nothing, to the last bit.
+- A corrected count is never below its raw count. Nor is it above 2.72 times the raw count at 100%, or 273 / `efficiency_percent` times at any other efficiency. That the correction for coincidence is right within those bounds is only tested.
 - The efficiency never changes which minutes are good or capped, or which hours are valid.
 
 **Time**
 - A minute is refused exactly when it starts over 30 seconds before the next one is due (NOTES.md says when that is). That changes nothing, and `behind` says how long before, to the nearest minute.
-- A new averager never refuses a working counter's minutes, whichever second they start on. The counter's clock may be slow, or up to a second a minute fast, and its starts may wander by 29 seconds. That holds with `finish_if_over` called as each minute arrives, if that's within 30 seconds of the minute's end.
+- A new averager never refuses a working counter's minutes, **so long as each arrives within 30 seconds of its end.** They may start on any second. The counter's clock may be slow, or up to a second a minute fast, and each start may be up to 29 seconds late by that clock. Minutes that are held up, as after an outage, aren't covered: once `finish_if_over` has finished their hour, they're refused.
 - A minute that's accepted goes into the clock hour that has the middle of it, and `start()` is when that hour begins. The one exception is the hour of the earliest `Moment`, some 18,000 years ago, whose start is given as that moment.
 - No hour has the same minute twice, or reaches its minimum on minutes that mostly overlap. Two that are k minutes apart in an hour's order start at least 59k - 29 seconds apart, and an hour has at most 62.
 - Once a minute is added, it's refused from then on, as is any that starts less than 30 seconds after it, unless you call `restart()`. After that, a minute that's sent again is counted in a second report.
@@ -207,22 +207,25 @@ With 32 channels, bench/main.stet measured about 0.2 µs to add a minute, and 0.
 
 **Uploads**
 - Finished hours wait in order and unchanged. The oldest leaves only when it's confirmed, or when there's no room for a new one, and then `lost_hours()` goes up by one.
-- Hours are numbered in turn, so no two that an averager holds have the same `serial`. The numbers carry on after a restore. They start over with each new averager, and after 2^64 hours.
+- Hours are numbered in turn, so no two that an averager holds have the same `serial`. After a restore they carry on from the save, so a number that was used since then is used again. They start over with each new averager, and after 2^64 hours.
 - Whatever calls come between `next_upload` and `confirm_upload`, the confirmation forgets that very hour if it's still the oldest, and otherwise changes nothing.
 - Any other confirmation does nothing either, unless it has the oldest hour's serial number, start, validity, efficiency, counts of minutes and totals.
 
 **Saving and restoring**
 - A save is refused exactly when it doesn't fit, and then neither the buffer nor the averager changes. `max_save_size()` bytes are always enough. A save takes the bytes that the layout says, touches none after them, and changes nothing in the averager but its count of saves.
-- Restoring is refused exactly when neither area has a usable save. Otherwise it uses the only usable one, or the one with the later number, and says which. Each save's number follows the last that the averager made or was restored from.
+- Restoring is refused exactly when neither area has a usable save, which is one that passes the package's checks. That those catch a torn or damaged save is only tested.
+- Restoring uses the only usable save, or the one with the later number, and says which. Each save's number follows the last that the averager made or was restored from.
 - A save that's written whole is usable, at any efficiency and whatever bytes follow it, until 2^63 hours have been finished. Restoring it gives the same times, serial numbers and hours, to the last bit, and each hour has its own settings. With a smaller capacity only the oldest hours are gone, and each is counted as lost.
 - The hours that are restored from a save of version 1 are at 100%.
 - With the same settings and capacity, whatever calls follow, the restored averager answers each minute and shows each hour as the saved one would have. So the rules above hold across a save and a restore, as if what came after the save had never happened.
 
 **The sampling loop**
 - `Averager.new`, every call in the table of calls, an hour's `start()`, `is_valid()` and `averages()`, and `Beam.correct` always end, and never allocate or free memory. Putting a refusal into words does allocate, as the example's log line does.
-- None of those calls panics, apart from the two checks below. So no bytes make `restore` panic.
+- None of those calls panics, apart from the two cases under "What's checked at run time". So no bytes make `restore` panic.
 
 ### Where the proofs stop
+The proofs are about the package's calls. The example's loop, and so its promise about serial numbers, is only tested.
+
 The package is generic, and the proofs are checked for 1, 3, 16 and 32 channels, each with one or two capacities. The rules about several calls, which are in proved.stet, are checked for 32 channels and 168 hours, restored with a capacity of 24, 168 or 200. The code is the same for other sizes. To have your own build checked for using the heap, put `claim never allocates` and `claim never frees` on your function that calls the package.
 
 A save has an hour's figures, and not its minutes. So with other settings or another capacity, the rules about a restored hour start from those figures. Bytes that were made up, with a right checksum and possible figures, are believed.
