@@ -1,0 +1,8 @@
+#!/bin/sh
+# A caller's release proves the package's guards again, for its own sizes. slow/ has many more.
+set -eu
+. test/caller.inc
+
+new_caller
+release_example_at 32 168
+release_example_at 5 48
