@@ -19,6 +19,7 @@
 13. At an efficiency of 100%, a minute's corrected counts are those of the coincidence correction alone, to the last bit.
 14. The efficiency never changes which minutes are good or capped, or which hours are valid.
 15. At any efficiency, a whole save is usable, and restores its hours to the last bit. One from before there was an efficiency restores with its hours at 100%.
+16. A program that uses the package as README.md says can be released, at any size.
 
 ## Other rules
 - Hours are clock hours in UTC.

@@ -1,7 +1,7 @@
 # particles
 Corrects an optical particle counter's counts for coincidence loss and for its counting efficiency, and rolls them into hourly averages for a station to upload. Minutes with fault flags are dropped, and an hour with too few good ones is marked invalid. A station can save the averager, and carry on after a power cut. It's made for a sampling loop: it has a fixed size, uses no heap, reads no clock and does no I/O.
 
-Add it to your program with `stet add DIR station/particles`, where DIR is this folder.
+Add it to your program with `stet add DIR station/particles`, where DIR is this folder. Ship the program with `stet release`, or with `stet release FILE --lib c` if it's a library for other firmware.
 
 ```stet
 import station/particles { Area, Averager, Beam, Hour, Minute, SaveBuffer, Settings }
@@ -234,9 +234,11 @@ The proofs rely on the claims of Stet's standard library, and on memory not runn
 
 ## What's checked at run time
 - `Averager.new` and `restore` panic if the capacity is 0. A `Beam` can't have a 0 in it, the minimum has to be from 1 to 60, and the efficiency from 50 to 120.
-- `add`, `finish_if_over` and `restart` panic if the count of lost hours would reach 2^64. That's the one call of `panic` that `stet add` reports. The package has no unproved guards.
+- `add`, `finish_if_over` and `restart` panic if the count of lost hours would reach 2^64. That's the one call of `panic` that `stet add` reports.
+- The package has no unproved guards, but a caller's release still tests about 40 of them as it runs: the indexes, sums and conditions whose proofs need the package's claims. It proves that most of those can't fail, at your own sizes. It reports the other five, in saving.stet, as places where the package can panic, since it leaves their proofs to the package. They're sums of times in `restore`, and are the same at every size.
 
 ## What's only tested
+- That a program which adds the package can be released. The scripts in test/ release the example, each call alone, two other sizes and a C library. slow/release_sizes.sh tries up to 1,000 channels and 100,000 hours.
 - That the correction for coincidence is the right size and the same for each channel, and which minutes are capped. It's compared with bisection, and with a simulated counter, but not with a real instrument.
 - The example's `record`, in the demo: stray and repeated minutes change no upload, and it recovers from a clock that's set back.
 - That a save which is cut short, altered, or part new and part old is found to be damaged, so that a power cut leaves the new save or the one before it. Writes are stopped at each byte, and each bit is flipped. It rests on the checksum, which about one in 2^32 random mixtures would pass.

@@ -1,4 +1,8 @@
 // The bytes of a save, as README.md lays them out: a header, the hours, and a checksum.
+//
+// A `proved require` here mustn't call a function of ours that isn't a `spec fn`. A caller's
+// release would only suppose that the call returns, and then accept no guard's proof that uses a
+// claim.
 
 import crc
 import ./coincidence { Beam, Positive }
@@ -51,19 +55,19 @@ fn hour_size<n>() -> Int { 24 + 8 * n }
 
 // Where an hour's bytes begin. The oldest has index 0.
 fn hour_offset<n>(index: Int) -> Int {
-  proved require 0 <= index * hour_size<n>() <= 1 << 60
+  proved require 0 <= index * (24 + 8 * n) <= 1 << 60
 
   header_size + index * hour_size<n>()
 }
 
 pub fn save_size<n>(hours: Int) -> Int {
-  proved require 0 <= hours * hour_size<n>() <= 1 << 60
+  proved require 0 <= hours * (24 + 8 * n) <= 1 << 60
 
   hour_offset<n>(hours) + checksum_size
 }
 
 pub fn write_header<n>(edit area: [u8], header: Header) {
-  proved require has_room<n>(area, header.hours())
+  proved require has_room<n>(area, header.waiting + if header.is_filling { 1 } else { 0 })
 
   claim holds_header<n>(area, header) and has_this_version(area)
   claim every at in header_size..area.size { area[at] == (old area)[at] }
