@@ -1,8 +1,12 @@
 import system { FakeLog, FakeStdout }
 
+// test/example_loop.sh runs these tests on README.md's loop too.
+
+with Log = FakeLog.new()
+
 test "every hour is uploaded in order, and the one with the pump failure is invalid" {
   var stdout = FakeStdout.new()
-  with Console = edit stdout, Log = FakeLog.new() { main() }
+  with Console = edit stdout { main() }
   expect stdout.out.utf8_lossy().lines() == [
     "2027-01-07T06:00:00.000Z 60 good, 0 capped: 24060.0 902.2 3.0",
     "2027-01-07T07:00:00.000Z 60 good, 0 capped: 1810854.4 72434.2 48.3",
@@ -23,23 +27,27 @@ fn on_time_between(from: Int, to: Int) -> List<Arrival> {
   List.filled_by(to - from, at => on_time(from + at))
 }
 
+// The loop and what it's connected to, with the uplink up.
+type Site { station: Station, flash: Flash, uplink: Uplink }
+
+fn Site.new() -> Site {
+  flash = Flash.erased()
+  Site { station: Station.boot(flash), flash, uplink: Uplink { is_up: true } }
+}
+
+fn Site.pass(edit self, minute: Minute<3>?, now: Moment) {
+  @station.step(minute, now, edit @flash, edit @uplink)
+}
+
+fn clean_minute(start: Moment) -> Minute<3> { Minute { ..read_counter(0), start } }
+
 // Returns the start and the good minutes of each hour that the station would upload.
 fn hours_from(arrivals: [Arrival]) -> List<(Moment, Int)> {
-  var averager = Averager<3, 24>.new(settings), hours = List<(Moment, Int)>()
-  with Log = FakeLog.new() {
-    for arrival in arrivals {
-      record(edit averager, Minute { ..read_counter(0), start: arrival.start }, arrival.now)
-      averager.finish_if_over(arrival.now)
-    }
-  }
-
-  averager.restart()
-  while averager.next_upload() is some(hour) {
-    hours.push((hour.start(), hour.good_minutes))
-    averager.confirm_upload(hour)
-  }
-
-  hours
+  var site = Site.new()
+  for arrival in arrivals { site.pass(clean_minute(arrival.start), arrival.now) }
+  site.station.averager.restart()
+  site.pass(none, six_oclock)
+  site.uplink.received.map(hour => (hour.start(), hour.good_minutes))
 }
 
 test "one minute with a wrong date doesn't split an hour" {
@@ -104,26 +112,20 @@ data Pass {
 // Returns what the server got, up to an hour after the last pass.
 fn received_after(passes: [Pass]) -> List<Hour<3>> {
   var flash = Flash.erased(), uplink = Uplink {}, now = six_oclock
-  with Log = FakeLog.new() {
-    var station = Station.boot(flash)
-    for pass in passes {
-      now += 1m * pass.pause
-      minute = pass.count.map(count => Minute {
-        ..read_counter(0),
-        start: now - 1m,
-        counts: [count, 0, 0],
-      })
+  var station = Station.boot(flash)
+  for pass in passes {
+    now += 1m * pass.pause
+    minute =
+      pass.count.map(count => Minute { ..read_counter(0), start: now - 1m, counts: [count, 0, 0] })
 
-      uplink.is_up = pass.is_uplink_up
-      flash.fails_after = pass.write_fails_after.map(bytes => Size(bytes))
-      station.step(minute, now, edit flash, edit uplink)
-      if pass.is_power_cut { station = Station.boot(flash) }
-    }
-
-    uplink.is_up = true
-    station.step(none, now + 1h, edit flash, edit uplink)
+    uplink.is_up = pass.is_uplink_up
+    flash.fails_after = pass.write_fails_after.map(bytes => Size(bytes))
+    station.step(minute, now, edit flash, edit uplink)
+    if pass.is_power_cut { station = Station.boot(flash) }
   }
 
+  uplink.is_up = true
+  station.step(none, now + 1h, edit flash, edit uplink)
   uplink.received
 }
 
