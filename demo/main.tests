@@ -179,3 +179,101 @@ test "a write that fails, and then a power cut in the next, leave the last whole
   ])
   expect received.map(hour => hour.good_minutes) == [3]
 }
+
+fn at(hour: Int, minute: Int) -> Moment { six_oclock + 1h * (hour - 6) + 1m * minute }
+
+// The start of each minute from one time to another, including both.
+fn minutes(from: Moment, to: Moment) -> List<Moment> {
+  List.filled_by((to - from).seconds() / 60 + 1, number => from + 1m * number)
+}
+
+// Each of these clean minutes arrives as it ends.
+fn Site.add(edit self, from: Moment, to: Moment) {
+  for start in minutes(from, to) { @pass(clean_minute(start), start + 1m) }
+}
+
+// There's a pass at each of these minutes, and the counter is silent.
+fn Site.idle(edit self, from: Moment, to: Moment) {
+  for now in minutes(from, to) { @pass(none, now) }
+}
+
+// These minutes arrive one a second from `now` on, with an empty pass after each.
+fn Site.catch_up(edit self, from: Moment, to: Moment, now: Moment) {
+  for number, start in minutes(from, to) {
+    @pass(clean_minute(start), now + 1s * number)
+    @pass(none, now + 1s * number + 500ms)
+  }
+}
+
+// The power is cut, and comes back. The log starts afresh.
+fn Site.reboot(edit self) {
+  @station = Station.boot(@flash)
+  Log.lines.clear()
+}
+
+data Upload { start: Moment, good_minutes: Int, first_average: Text? }
+
+fn Site.uploads(self) -> List<Upload> {
+  @uplink.received.map(hour => Upload {
+    start: hour.start(),
+    good_minutes: hour.good_minutes,
+    first_average: hour.averages().map(averages => averages.channels[0].to_fixed(1)),
+  })
+}
+
+// An hour of clean air. README.md's settings have an efficiency of 92%, and the demo's 100%.
+fn valid(start: Moment, good_minutes: Int) -> Upload {
+  average = if settings.efficiency_percent == 92 { "26152.2" } else { "24060.0" }
+  Upload { start, good_minutes, first_average: average }
+}
+
+fn invalid(start: Moment, good_minutes: Int) -> Upload {
+  Upload { start, good_minutes, first_average: none }
+}
+
+test "minutes that come after a power cut are accepted, though their hour is over" {
+  var site = Site.new()
+  site.add(at(6, 0), at(6, 29))
+  site.reboot()
+  for start in minutes(at(6, 30), at(6, 58)) { site.pass(clean_minute(start), at(7, 2)) }
+  site.idle(at(7, 3), at(7, 6))
+  expect Log.lines == [] and site.uploads() == []
+  site.pass(none, at(7, 7))
+  expect site.uploads() == [valid(at(6, 0), 59)]
+}
+
+test "the minutes that a counter kept while the logger was off fill their hours" {
+  var site = Site.new()
+  site.add(at(6, 0), at(6, 29))
+  site.reboot()
+  site.pass(none, at(8, 5))
+  site.catch_up(at(6, 30), at(8, 4), now: at(8, 5) + 1s)
+  expect Log.lines == []
+  expect site.uploads() == [valid(at(6, 0), 60), valid(at(7, 0), 60)]
+}
+
+test "a silent counter's hour is uploaded once it's over, and five minutes have been quiet" {
+  (last, due, good_minutes) = each((at(6, 49), at(7, 1), 50), (at(6, 59), at(7, 5), 60))
+  var site = Site.new()
+  site.add(at(6, 0), last)
+  site.idle(last + 2m, due - 1m)
+  site.pass(none, due - 1us)
+  expect site.uploads() == []
+  site.pass(none, due)
+  expect site.uploads() == [valid(at(6, 0), good_minutes)]
+}
+
+test "minutes that come after their hour was finished are refused and logged" {
+  var site = Site.new()
+  site.add(at(6, 0), at(6, 29))
+  site.idle(at(6, 31), at(7, 0))
+  expect site.uploads() == []
+  site.pass(none, at(7, 1))
+  expect site.uploads() == [invalid(at(6, 0), 30)]
+
+  site.idle(at(7, 2), at(8, 4))
+  Log.lines.clear()
+  for start in minutes(at(6, 30), at(8, 4)) { site.pass(clean_minute(start), at(8, 5)) }
+  expect Log.lines.size == 30 and Log.lines.all(line => line.contains("out of order"))
+  expect site.uploads() == [invalid(at(6, 0), 30), valid(at(7, 0), 60)]
+}
