@@ -277,3 +277,61 @@ test "minutes that come after their hour was finished are refused and logged" {
   expect Log.lines.size == 30 and Log.lines.all(line => line.contains("out of order"))
   expect site.uploads() == [invalid(at(6, 0), 30), valid(at(7, 0), 60)]
 }
+
+type UnderFiveMinutes = Int where 0 <= it < 300
+type OutageMinutes = Int where 0 <= it <= 2000
+
+// What comes before a minute's arrival: perhaps a power cut, and then some seconds of waiting.
+data Holdup { outage: OutageMinutes?, seconds: UnderFiveMinutes }
+
+test "a counter that keeps sending loses no minute, however late they are" (holdups: List<Holdup>) {
+  var site = Site.new(), now = six_oclock
+  for number, start in minutes(at(6, 0), at(9, 0)) {
+    if not holdups.is_empty() {
+      holdup = holdups[number % holdups.size]
+      if holdup.outage is some(length) {
+        site.reboot()
+        now += 1m * length
+        site.pass(none, now)
+      }
+
+      now += 1s * holdup.seconds
+      site.pass(none, now)
+    }
+
+    now = max(now, start + 1m)
+    site.pass(clean_minute(start), now)
+  }
+
+  // An hour may be sent again after a power cut.
+  var uploads = site.uploads()
+  uploads.dedup()
+  expect uploads == [valid(at(6, 0), 60), valid(at(7, 0), 60), valid(at(8, 0), 60)]
+}
+
+type HalfMinutes = Int where 0 <= it <= 11
+type Event = silence | good | dropped | repeat | future | power_cut
+data Turn { wait: HalfMinutes, event: Event }
+
+test "the clock finishes an hour exactly when five minutes have been quiet" (turns: List<Turn>) {
+  // The counter is behind, so all of these are the minutes of 06:00.
+  var site = Site.new(), now = at(6, 58), latest = at(6, 0), quiet_since = now
+  site.pass(clean_minute(latest), now)
+  for turn in turns.first_items(59) {
+    now += 30s * turn.wait
+    if turn.event is :good | :dropped { latest += 1m }
+    if turn.event is :good | :dropped | :power_cut { quiet_since = now }
+    if turn.event is :power_cut { site.reboot() }
+    minute: Minute<3>? = match turn.event {
+      :good | :repeat => clean_minute(latest)
+      :dropped => Minute { ..clean_minute(latest), flags: particles.laser_fault }
+      :future => clean_minute(now + 1s)
+      :silence | :power_cut => none
+    }
+
+    site.pass(minute, now)
+    is_due = now >= at(7, 1) and now - quiet_since >= 5m
+    expect site.uploads().size == if is_due { 1 } else { 0 }
+    if is_due { return }
+  }
+}
