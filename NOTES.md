@@ -14,17 +14,20 @@
 8. Saving and restoring use no heap, read no clock and do no I/O, and no bytes make restoring panic.
 9. With the same settings and capacity, a restored averager gives every later answer about minutes and hours exactly as the saved one would have, to the last bit.
 10. A power cut at any byte of a write leaves the new save or the one before it, never a mixture.
-11. Rules 1 to 7 also hold across a save and a restore. What happened since the save is undone: its minutes are accepted again, and its confirmed hours are offered again.
+11. Rules 1 to 7 also hold across a save and a restore. What happened since the save is undone: its minutes are accepted again until their hour is finished, and its confirmed hours are offered again.
 12. In README.md's loop and in the demo, no power cut gives the server two different reports under one `serial`. That stops at flash that decays after it's written, and at a refused restore, after which the station starts anew.
 13. At an efficiency of 100%, a minute's corrected counts are those of the coincidence correction alone, to the last bit.
 14. The efficiency never changes which minutes are good or capped, or which hours are valid.
 15. At any efficiency, a whole save is usable, and restores its hours to the last bit. One from before there was an efficiency restores with its hours at 100%.
 16. A program that uses the package as README.md says can be released, at any size.
+17. The loop never finishes an hour by the clock within 5 minutes of a boot or of an accepted minute.
 
 ## Other rules
 - Hours are clock hours in UTC.
 - An hour with no minutes isn't reported.
-- The clock is believed at its first reading, so one that's too late finishes the current hour. If it was passed to `finish_if_over`, the rest of that hour's minutes are refused.
+- The clock is believed at its first reading, so one that's too late can finish the current hour. If it was passed to `finish_if_over`, the rest of that hour's minutes are refused.
+- The loop's 5 quiet minutes are measured by the station's clock. If that's set forward they pass sooner, and if it's set back they take that much longer, unless a minute is accepted first.
+- When a minute shows that the clock was set back by over an hour, the loop restarts the averager at once, with no quiet minutes first. That minute counts as accepted.
 - A minute belongs to the hour that has its middle, so one that starts at 10:59:30 is the first of 11:00's.
 - The next minute is due a minute after the last one started, but at least 59 seconds after that one was due, so that overlaps can't add up. Nor is it due before the end of an hour that `finish_if_over` has finished.
 - A dropped minute still takes its place in time, so a second report of it is refused.

@@ -14,7 +14,12 @@ const settings = Settings {
 }
 
 // The counter has 3 size channels, and up to 24 finished hours can wait for upload.
-type Station { averager: Averager<3, 24>, next_area: Area }
+type Station {
+  averager: Averager<3, 24>,
+  next_area: Area,
+  // When the loop last accepted a minute, or else made its first pass since the boot.
+  quiet_since: Moment? = none,
+}
 
 fn Station.boot(flash: Flash) -> Station {
   restored = Averager<3, 24>.restore(flash.first, flash.second, settings) catch refusal {
@@ -39,8 +44,11 @@ fn Station.save(edit self, edit flash: Flash) -> Bool {
 // One pass of the sampling loop, which runs even when the counter sends nothing. The clock has to
 // be set before the first.
 fn Station.step(edit self, minute: Minute<3>?, now: Moment, edit flash: Flash) {
-  if minute is some(arrived) { record(edit @averager, arrived, now) }
-  @averager.finish_if_over(now)
+  is_accepted = minute is some(arrived) and record(edit @averager, arrived, now)
+  if is_accepted or @quiet_since is none { @quiet_since = now }
+
+  // Minutes that were held up may still be on their way, and a finished hour would refuse them.
+  if @quiet_since is some(since) and now - since >= 5m { @averager.finish_if_over(now) }
 
   // An hour has to be saved as finished before it's sent. Otherwise a power cut could reopen it,
   // and the server would get another report under the same serial number.
@@ -48,12 +56,13 @@ fn Station.step(edit self, minute: Minute<3>?, now: Moment, edit flash: Flash) {
   while @averager.next_upload() is some(hour) and upload(hour) { @averager.confirm_upload(hour) }
 }
 
-// Adds a minute that arrived when the station's clock said `now`.
-fn record(edit averager: Averager<3, 24>, minute: Minute<3>, now: Moment) {
+// Adds a minute that arrived when the station's clock said `now`. Returns true if it was accepted,
+// even as a dropped one.
+fn record(edit averager: Averager<3, 24>, minute: Minute<3>, now: Moment) -> Bool {
   // A minute from the future would finish the current hour, and hold up the real ones.
   if minute.start > now {
     Log.line("the minute of {minute.start} is in the future")
-    return
+    return false
   }
 
   _ = averager.add(minute) catch refusal {
@@ -61,11 +70,12 @@ fn record(edit averager: Averager<3, 24>, minute: Minute<3>, now: Moment) {
 
     // An old minute may only be a repeat. It's the clock that shows when it has been set back.
     due = minute.start + refusal.behind
-    if due - now >= 1h {
-      averager.restart()
-      _ = averager.add(minute) catch _ { panic("any time is accepted after a restart") }
-    }
+    if due - now < 1h { return false }
+    averager.restart()
+    averager.add(minute) catch _ { panic("any time is accepted after a restart") }
   }
+
+  true
 }
 
 // Stands in for the station's two areas of flash.
@@ -108,7 +118,7 @@ That prints `2027-01-07T06:00:00.000Z: 26152.2 at 92%, with 0 minutes capped`. d
 | `next_upload()` | Returns the oldest finished hour, valid or not. |
 | `confirm_upload(hour)` | Forgets that hour, if it's still the oldest. Call it once the upload has succeeded. |
 | `lost_hours()` | Counts the hours that were pushed out, oldest first, because too many were waiting. |
-| `finish_if_over(now)` | Finishes the current hour if it ended at least a minute ago. Call it on a timer, in case the counter goes silent. |
+| `finish_if_over(now)` | Finishes the current hour if it ended at least a minute ago. Call it once the counter has gone silent, as the example does, and not on every pass: the rest of that hour's minutes are refused afterward. |
 | `restart()` | Finishes the current hour as it stands, and accepts any time next. Call it when the clock is set back. Don't call it before a shutdown, or just because a minute was refused: that splits the hour, and lets repeats in. |
 | `save(edit buffer)` | Writes a save at the start of the buffer, and returns how many bytes it used. If they don't fit, it fails with `BufferTooSmall`, and changes nothing. |
 | `Averager<n, capacity>.max_save_size()` | Returns the most bytes that a save can need. `save_buffer()` returns an array of that size, a `SaveBuffer<n, capacity>`. |
@@ -120,12 +130,17 @@ The averager trusts the times that it's given. So put `start` and `now` on the s
 
 The averager is a plain value with no lock. If another task does the uploading, hand it the `Hour`, and confirm it from the sampling loop.
 
+## Minutes that are held up
+A counter may keep its minutes while the logger is off, and send them later. The loop can't know whether more are coming, so **it finishes an hour by the clock only when it has accepted no minute for at least 5 minutes,** counting from its first pass after a boot at the earliest. A dropped minute counts as accepted, and a refused one doesn't. A later hour's first minute still finishes an hour at once, so the counter has to send its minutes in order.
+
+**Minutes that come after their hour was finished are refused,** and the loop logs them. If the counter goes silent after 06:29 while the logger is on, the hour is uploaded at 07:01 as invalid, and it stays so even if the rest of it arrives at 08:05.
+
 ## Power cuts
 Write saves to two areas of flash in turn, beginning with the one that `restore` didn't use. Move on to the other area only when a write has succeeded.
 
 **Upload an hour only after a save in which it's finished has been written.** The example saves on every pass. To spare the flash you can save less often, so long as you keep to that order.
 
-- Minutes that were added since the save are gone, and are accepted if they're sent again. An hour that was confirmed since is offered again, so the server may get the same report twice.
+- Minutes that were added since the save are gone, and are accepted if they're sent again before their hour is finished. An hour that was confirmed since is offered again, so the server may get the same report twice.
 - The waiting hours, and the one being filled, keep the settings that they began with. Those given to `restore` apply from the next hour that begins.
 - If more hours wait than now fit, the oldest are pushed out and counted as lost.
 - Saves are ordered by a number that the averager counts up, so call `save` on the averager itself, and not on a copy. A new averager counts from the start again. If you begin one while an area still has a usable save, erase both areas first.
@@ -224,7 +239,7 @@ With 32 channels, bench/main.stet measured about 0.2 µs to add a minute, and 0.
 - None of those calls panics, apart from the two cases under "What's checked at run time". So no bytes make `restore` panic.
 
 ### Where the proofs stop
-The proofs are about the package's calls. The example's loop, and so its promise about serial numbers, is only tested.
+The proofs are about the package's calls. The example's loop, and so its promises about serial numbers and held-up minutes, is only tested.
 
 The package is generic, and the proofs are checked for 1, 3, 16 and 32 channels, each with one or two capacities. The rules about several calls, which are in proved.stet, are checked for 32 channels and 168 hours, restored with a capacity of 24, 168 or 200. The code is the same for other sizes. To have your own build checked for using the heap, put `claim never allocates` and `claim never frees` on your function that calls the package.
 
@@ -240,9 +255,11 @@ The proofs rely on the claims of Stet's standard library, and on memory not runn
 ## What's only tested
 - That a program which adds the package can be released. The scripts in test/ release the example, each call alone, two other sizes and a C library. slow/release_sizes.sh tries up to 1,000 channels and 100,000 hours.
 - That the correction for coincidence is the right size and the same for each channel, and which minutes are capped. It's compared with bisection, and with a simulated counter, but not with a real instrument.
-- The example's `record`, in the demo: stray and repeated minutes change no upload, and it recovers from a clock that's set back.
+- The example's loop, both as it's written here and in the demo:
+  - Stray and repeated minutes change no upload, and it recovers from a clock that's set back.
+  - A counter that keeps sending loses no minute, however late they are. The clock finishes an hour only after 5 quiet minutes.
+  - With failed writes and power cuts, the server never gets two different reports under one serial number.
 - That a save which is cut short, altered, or part new and part old is found to be damaged, so that a power cut leaves the new save or the one before it. Writes are stopped at each byte, and each bit is flipped. It rests on the checksum, which about one in 2^32 random mixtures would pass.
 - Which figures are refused as impossible, which reason each area is given, and that the bytes are laid out as the tables say.
 - That the saves which the package wrote before there was an efficiency still restore, with the hours that the same minutes make now. Two real ones are kept in the tests.
-- The example's order of saving and uploading, in the demo: with failed writes and power cuts, the server never gets two different reports under one serial number.
 - Mixed sequences of all the calls, against a plain model that stores every minute. They have times off the minute and before 1970, any beam, flow and efficiency, confirmations that come late, twice or for an unfinished hour, torn writes, and reboots with new settings.

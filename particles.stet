@@ -215,8 +215,8 @@ pub fn Averager.add<n, capacity>(edit self, minute: Minute<n>) -> Outcome<n> fai
 }
 
 // Finishes the current hour if it ended at least a minute ago, which leaves time for its last
-// minute to arrive. Call it now and then, so that the hour is uploaded even if the counter is
-// silent.
+// minute to arrive. Call it while the counter is silent, so that the hour is still uploaded, but
+// not while minutes that were held up are arriving, since the rest of that hour's would be refused.
 pub fn Averager.finish_if_over<n, capacity>(edit self, now: Moment) {
   claim never allocates
   claim never frees

@@ -48,7 +48,12 @@ fn Uplink.send(edit self, hour: Hour<3>) -> Bool {
   @is_up
 }
 
-type Station { averager: Averager<3, 24>, next_area: Area }
+type Station {
+  averager: Averager<3, 24>,
+  next_area: Area,
+  // When the loop last accepted a minute, or else made its first pass since the boot.
+  quiet_since: Moment? = none,
+}
 
 fn Station.boot(flash: Flash) -> Station {
   restored = Averager<3, 24>.restore(flash.first, flash.second, settings) catch refusal {
@@ -82,8 +87,11 @@ fn Station.step(
   edit flash: Flash,
   edit uplink: Uplink,
 ) {
-  if minute is some(arrived) { record(edit @averager, arrived, now) }
-  @averager.finish_if_over(now)
+  is_accepted = minute is some(arrived) and record(edit @averager, arrived, now)
+  if is_accepted or @quiet_since is none { @quiet_since = now }
+
+  // Minutes that were held up may still be on their way, and a finished hour would refuse them.
+  if @quiet_since is some(since) and now - since >= 5m { @averager.finish_if_over(now) }
 
   // An hour has to be saved as finished before it's sent. Otherwise a power cut could reopen it,
   // and the server would get another report under the same serial number.
@@ -93,12 +101,13 @@ fn Station.step(
   }
 }
 
-// Adds a minute that arrived when the station's clock said `now`.
-fn record(edit averager: Averager<3, 24>, minute: Minute<3>, now: Moment) {
+// Adds a minute that arrived when the station's clock said `now`. Returns true if it was accepted,
+// even as a dropped one.
+fn record(edit averager: Averager<3, 24>, minute: Minute<3>, now: Moment) -> Bool {
   // A minute from the future would finish the current hour, and hold up the real ones.
   if minute.start > now {
     Log.line("the minute of {minute.start} is in the future")
-    return
+    return false
   }
 
   _ = averager.add(minute) catch refusal {
@@ -106,11 +115,12 @@ fn record(edit averager: Averager<3, 24>, minute: Minute<3>, now: Moment) {
 
     // An old minute may only be a repeat. It's the clock that shows when it has been set back.
     due = minute.start + refusal.behind
-    if due - now >= 1h {
-      averager.restart()
-      _ = averager.add(minute) catch _ { panic("any time is accepted after a restart") }
-    }
+    if due - now < 1h { return false }
+    averager.restart()
+    averager.add(minute) catch _ { panic("any time is accepted after a restart") }
   }
+
+  true
 }
 
 fn print_report(hour: Hour<3>) {
@@ -140,10 +150,12 @@ fn main() {
     station.step(minute, now, edit flash, edit uplink)
   }
 
-  // Before a shutdown, the station saves. The last hour is finished once it's back.
+  // Before a shutdown, the station saves. The last hour is finished five minutes after it's back.
   _ = station.save(edit flash)
   station = Station.boot(flash)
-  station.step(none, six_oclock + 4h + 5m, edit flash, edit uplink)
+  for minutes_since_six in 245..=250 {
+    station.step(none, six_oclock + 1m * minutes_since_six, edit flash, edit uplink)
+  }
 
   for hour in uplink.received { print_report(hour) }
   if station.averager.lost_hours() > 0 {

@@ -125,6 +125,7 @@ fn received_after(passes: [Pass]) -> List<Hour<3>> {
   }
 
   uplink.is_up = true
+  station.step(none, now, edit flash, edit uplink)
   station.step(none, now + 1h, edit flash, edit uplink)
   uplink.received
 }
@@ -334,4 +335,14 @@ test "the clock finishes an hour exactly when five minutes have been quiet" (tur
     expect site.uploads().size == if is_due { 1 } else { 0 }
     if is_due { return }
   }
+}
+
+test "the minute that shows that the clock was set back begins the five quiet minutes" {
+  var site = Site.new()
+  site.add(at(9, 0), at(9, 0))
+  site.add(at(6, 59), at(6, 59))
+  site.idle(at(7, 1), at(7, 4))
+  expect site.uploads() == [invalid(at(9, 0), 1)]
+  site.pass(none, at(7, 5))
+  expect site.uploads() == [invalid(at(9, 0), 1), invalid(at(6, 0), 1)]
 }
