@@ -346,3 +346,22 @@ test "the minute that shows that the clock was set back begins the five quiet mi
   site.pass(none, at(7, 5))
   expect site.uploads() == [invalid(at(9, 0), 1), invalid(at(6, 0), 1)]
 }
+
+fn stopped_minute(start: Moment) -> Minute<3> {
+  Minute { start, counts: [0, 0, 0], flow_ml_per_minute: 0 }
+}
+
+test "a pump that stops and raises no flag isn't uploaded as clean air" {
+  (stop, expected) = each((at(6, 30), invalid(at(6, 0), 30)), (at(6, 50), valid(at(6, 0), 50)))
+  var site = Site.new()
+  site.add(at(6, 0), stop - 1m)
+  for start in minutes(stop, at(6, 59)) { site.pass(stopped_minute(start), start + 1m) }
+  site.add(at(7, 0), at(7, 0))
+  expect site.uploads() == [expected]
+  expect site.uplink.received[0].reported_minutes == 60
+}
+
+test "the averager itself takes a minute with no flow and no flag as good" {
+  var averager = Averager<3, 24>.new(settings)
+  expect averager.add(stopped_minute(at(6, 0))) is :good(_)
+}
