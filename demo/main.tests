@@ -365,3 +365,28 @@ test "the averager itself takes a minute with no flow and no flag as good" {
   var averager = Averager<3, 24>.new(settings)
   expect averager.add(stopped_minute(at(6, 0))) is :good(_)
 }
+
+// What the counter says of one minute. A flow of none stands for 0, so that it's drawn often.
+data Reading { counts: [u32; 3], flow: particles.Positive?, flags: u32? }
+
+test "only minutes with flow and no fault count, whatever else they say" (readings: List<Reading>) {
+  var site = Site.new(), expected = Averager<3, 24>.new(settings)
+
+  // The first reading may be the one that shows that the clock was set back.
+  if each(false, true) { site.add(at(9, 0), at(9, 0)) }
+  for number, reading in readings.first_items(60) {
+    minute = Minute {
+      start: at(6, number),
+      counts: reading.counts,
+      flow_ml_per_minute: reading.flow else 0,
+      flags: reading.flags else 0,
+    }
+
+    site.pass(minute, minute.start + 1m)
+    if reading.flow is not none { _ = expected.add(minute) }
+    hour = site.station.averager.current else panic("a minute was just added")
+    expect hour.reported_minutes == number + 1
+    expect hour.good_minutes == (expected.current?.good_minutes else 0)
+    expect hour.totals.channels == (expected.current?.totals.channels else [0.0; 3])
+  }
+}
