@@ -58,12 +58,15 @@ fn Station.step(edit self, minute: Minute<3>?, now: Moment, edit flash: Flash) {
 
 // Adds a minute that arrived when the station's clock said `now`. Returns true if it was accepted,
 // even as a dropped one.
-fn record(edit averager: Averager<3, 24>, minute: Minute<3>, now: Moment) -> Bool {
+fn record(edit averager: Averager<3, 24>, take minute: Minute<3>, now: Moment) -> Bool {
   // A minute from the future would finish the current hour, and hold up the real ones.
   if minute.start > now {
     Log.line("the minute of {minute.start} is in the future")
     return false
   }
+
+  // A stopped pump would pass for clean air, and the counter may raise no flag for it.
+  if minute.flow_ml_per_minute == 0 { minute.flags |= particles.flow_fault }
 
   _ = averager.add(minute) catch refusal {
     Log.line("{refusal}")
@@ -127,6 +130,8 @@ That prints `2027-01-07T06:00:00.000Z: 26152.2 at 92%, with 0 minutes capped`. d
 An `Hour` has `start()`, `is_valid()`, `averages()`, `serial`, `totals`, `good_minutes`, `capped_minutes`, `reported_minutes` and the `settings` that it began with. Upload its `settings.efficiency_percent`, which its totals and averages already allow for. Averages are corrected counts per good minute, and an invalid hour has none. Totals and averages are `Counts`, which can be added and scaled channel by channel. A counter that drifts against the clock can give an hour 59 or 61 minutes. The hour that's being filled is `averager.current`.
 
 The averager trusts the times that it's given. So put `start` and `now` on the same clock, and keep out minutes from the future, as `record` does. **The loop needs the clock to be set before it runs.** One that starts again from 1970 at each boot looks as if it was set back, so the restored hour would be finished early, and minutes would go into the wrong hours.
+
+**The package judges a minute by its flags alone.** One with no flow, no counts and no flag is good, and reads as clean air. So `record` gives a minute with a flow of 0 the flag `flow_fault`, beside any that it has. Keep that flag in `disqualifying_flags`.
 
 The averager is a plain value with no lock. If another task does the uploading, hand it the `Hour`, and confirm it from the sampling loop.
 
@@ -258,6 +263,7 @@ The proofs rely on the claims of Stet's standard library, and on memory not runn
 - The example's loop, both as it's written here and in the demo:
   - Stray and repeated minutes change no upload, and it recovers from a clock that's set back.
   - A counter that keeps sending loses no minute, however late they are. The clock finishes an hour only after 5 quiet minutes.
+  - A minute with no flow is dropped, whatever its counts and flags.
   - With failed writes and power cuts, the server never gets two different reports under one serial number.
 - That a save which is cut short, altered, or part new and part old is found to be damaged, so that a power cut leaves the new save or the one before it. Writes are stopped at each byte, and each bit is flipped. It rests on the checksum, which about one in 2^32 random mixtures would pass.
 - Which figures are refused as impossible, which reason each area is given, and that the bytes are laid out as the tables say.

@@ -103,12 +103,15 @@ fn Station.step(
 
 // Adds a minute that arrived when the station's clock said `now`. Returns true if it was accepted,
 // even as a dropped one.
-fn record(edit averager: Averager<3, 24>, minute: Minute<3>, now: Moment) -> Bool {
+fn record(edit averager: Averager<3, 24>, take minute: Minute<3>, now: Moment) -> Bool {
   // A minute from the future would finish the current hour, and hold up the real ones.
   if minute.start > now {
     Log.line("the minute of {minute.start} is in the future")
     return false
   }
+
+  // A stopped pump would pass for clean air, and the counter may raise no flag for it.
+  if minute.flow_ml_per_minute == 0 { minute.flags |= particles.flow_fault }
 
   _ = averager.add(minute) catch refusal {
     Log.line("{refusal}")
