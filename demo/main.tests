@@ -390,3 +390,25 @@ test "only minutes with flow and no fault count, whatever else they say" (readin
     expect hour.totals.channels == (expected.current?.totals.channels else [0.0; 3])
   }
 }
+
+// A pass on which any write to that area fails. Returns true if there was one.
+fn Site.pass_with_worn(edit self, area: Area?, minute: Minute<3>?, now: Moment) -> Bool {
+  is_failing = area == @station.next_area
+  if is_failing { @flash.fails_after = 40 }
+  @pass(minute, now)
+  is_failing
+}
+
+test "each write to a worn-out area is logged, and uploads wait until one succeeds" {
+  var site = Site.new()
+  site.add(at(6, 0), at(7, 28))
+  Log.lines.clear()
+  for now in minutes(at(7, 30), at(9, 29)) {
+    _ = site.pass_with_worn(:second, clean_minute(now - 1m), now)
+  }
+
+  expect Log.lines.size == 120 and Log.lines.all(line => line.contains("second"))
+  expect site.uploads() == [valid(at(6, 0), 60)]
+  site.add(at(9, 29), at(9, 29))
+  expect site.uploads() == [valid(at(6, 0), 60), valid(at(7, 0), 60), valid(at(8, 0), 60)]
+}
