@@ -412,3 +412,24 @@ test "each write to a worn-out area is logged, and uploads wait until one succee
   site.add(at(9, 29), at(9, 29))
   expect site.uploads() == [valid(at(6, 0), 60), valid(at(7, 0), 60), valid(at(8, 0), 60)]
 }
+
+data Wear { area: Area?, has_minute: Bool, is_rebooted: Bool }
+
+test "no hour waits for the flash without a line in the log that says why" (passes: List<Wear>) {
+  var site = Site.new()
+  for number, wear in passes {
+    if wear.is_rebooted { site.reboot() }
+    Log.lines.clear()
+    start = six_oclock + 20m * number
+    minute: Minute<3>? = if wear.has_minute { clean_minute(start) } else { none }
+    uploaded = site.uplink.received.size
+    if site.pass_with_worn(wear.area, minute, start + 1m) and wear.area is some(area) {
+      expect Log.lines is [line]
+        and line.contains(area.name)
+        and not line.contains(area.other().name)
+      expect site.uplink.received.size == uploaded
+    } else {
+      expect Log.lines == [] and site.station.averager.next_upload() is none
+    }
+  }
+}
