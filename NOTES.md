@@ -41,4 +41,3 @@
 - Of two usable saves with the same number, as when one save is written to both areas, the first area's is used.
 - The checksum is tested first, so a save whose version or number of channels was altered is damaged.
 - A save with an impossible hour is damaged, even if that hour would have been pushed out.
-- The example uploads nothing while its saves can't be written, since rule 12 would be at risk.

@@ -36,7 +36,11 @@ fn Station.save(edit self, edit flash: Flash) -> Bool {
   size = @averager.save(edit buffer) catch _ { panic("the buffer has room for any save") }
 
   // After a write that failed, the other area has the only good save, so this one is tried again.
-  if not flash.write(@next_area, buffer[..size]) { return false }
+  if not flash.write(@next_area, buffer[..size]) {
+    Log.line("the save couldn't be written to the {@next_area} area")
+    return false
+  }
+
   @next_area = @next_area.other()
   true
 }
@@ -154,6 +158,11 @@ With that order, no power cut gives the server two different reports under one s
 - **When restoring is refused, the station logs why and starts anew,** since measuring matters more than its serial numbers. They start over from 0, and the hours in the refused saves are gone without being counted as lost.
 - **Flash that decays after it's written is outside it.** One save before an upload is enough. If that save is damaged later, before there's another, restoring goes back to one in which the hour may be unfinished, and it may then be reported differently under the same number.
 
+### Worn flash
+The example writes a save on every pass. With one pass a minute, that's **262,800 writes a year to each area,** and more passes give more in proportion. Compare that with what your flash is rated for.
+
+**One worn-out area stops all uploads,** even if the other area and the uplink work, since uploads wait for a save. The loop tries that area again on each pass, and logs each failed write with the area's name. Meanwhile it keeps measuring, and loses the oldest hours once more are waiting than fit. **A reboot then loses all since the last good save,** including the count of the hours that were lost in that time. If a write succeeds first, the waiting hours are uploaded on that pass.
+
 ### The layout of a save
 Numbers are little-endian. Times are in microseconds from the start of 1970, and -2^60 stands for none. A save with h hours of n channels takes 72 + h × (24 + 8n) bytes, which is 352 for 32 channels and no hour waiting. Bytes after its end are ignored.
 
@@ -264,6 +273,7 @@ The proofs rely on the claims of Stet's standard library, and on memory not runn
   - Stray and repeated minutes change no upload, and it recovers from a clock that's set back.
   - A counter that keeps sending loses no minute, however late they are. The clock finishes an hour only after 5 quiet minutes.
   - A minute with no flow is dropped, whatever its counts and flags.
+  - Each failed write is logged with its area, and nothing is uploaded until one succeeds.
   - With failed writes and power cuts, the server never gets two different reports under one serial number.
 - That a save which is cut short, altered, or part new and part old is found to be damaged, so that a power cut leaves the new save or the one before it. Writes are stopped at each byte, and each bit is flipped. It rests on the checksum, which about one in 2^32 random mixtures would pass.
 - Which figures are refused as impossible, which reason each area is given, and that the bytes are laid out as the tables say.

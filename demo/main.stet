@@ -71,7 +71,7 @@ fn Station.save(edit self, edit flash: Flash) -> Bool {
 
   // After a write that failed, the other area has the only good save, so this one is tried again.
   if not flash.write(@next_area, buffer[..size]) {
-    Log.line("the save couldn't be written")
+    Log.line("the save couldn't be written to the {@next_area} area")
     return false
   }
 
