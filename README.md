@@ -205,7 +205,9 @@ Even with a right checksum, a save is damaged if it has any of these:
 ## The correction
 A particle is counted only if the beam is empty when it arrives, so `raw = true × exp(-true × transit time / 1 minute)`. That's solved for the sum of all the channels, and each is scaled by the same factor. `Beam` gives the transit time at one flow, and it's scaled to each minute's flow, since half the flow takes twice as long. With no flow meter, pass the `Beam`'s flow each minute. Give each channel its own size range, and not a cumulative count.
 
-Raw counts peak at a factor of e, about 2.72. A minute beyond that peak, or with counts but no flow, is *capped*: it gets that factor, and its true counts may be higher. If its flags are clean it's still good, so upload `capped_minutes` with the averages.
+Raw counts peak at a factor of e, about 2.72. With the example's beam and flow, that's a raw 3,678,794 a minute for a true 10,000,000. Only a minute whose raw counts are above the peak's is *capped*, and with no flow, any counts are. It gets that factor, and its true counts may be higher. If its flags are clean it's still good, so upload `capped_minutes` with the averages.
+
+**Air that's denser than the peak reads as cleaner air, and isn't capped,** since raw counts fall again as true ones rise. Smoke with a true 100,000,000 a minute gives a raw 4,539, which the example reports as a good 4,935.9. Counts can't tell that from clean air, so **a station depends on the counter's saturation flag for it.** Keep that flag in `disqualifying_flags`.
 
 ### The counter's efficiency
 `efficiency_percent` is how many particles the counter sees for the reference counter's 100. It's one whole number for all channels, from 50 to 120, and `EfficiencyPercent.of(number)` returns none for any other. After the correction for coincidence, each channel is multiplied by 100 and divided by it. Those are the counts that `add` returns, and that go into the hour. `Beam.correct` gives the correction for coincidence alone.

@@ -57,6 +57,14 @@ test "whether a minute is capped goes by its raw counts" {
   expect outcome_at(percent, [3_678_795, 0, 0]) is :capped(_)
 }
 
+test "smoke far denser than the peak reads as clean air, unless the counter flags it" {
+  // These are the raw counts for a true 100,000,000.
+  smoke = Minute { start: at(6, 0), counts: [4539, 0, 0], flow_ml_per_minute: 1200 }
+  var averager = Averager<3, 24>.new(settings_at(92))
+  expect in_words(averager.add(smoke)) == "good 4935.9 0.0 0.0"
+  expect averager.add(Minute { ..smoke, start: at(6, 1), flags: particles.saturation }) is :dropped
+}
+
 test "at 100%, no bit of the coincidence correction changes" (raw: [u32; 3], flow: u32) {
   :good(counts) | :capped(counts) = outcome_at(100, raw, flow) else panic("it has no flags")
   expect bits_of(counts) == bits_of(settings.beam.correct(raw, flow).counts)
