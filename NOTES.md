@@ -1,7 +1,7 @@
 # Notes
 
 ## Open questions
-- **Should an efficiency above 100% be able to take a count below its raw count?** Dividing by it would, wherever the coincidence correction is the smaller of the two: at 110%, a raw 24,000 in clean air would become 21,872.7. SPEC.md and rule 4 forbid that, and the ticket for the efficiency didn't lift them, so the count stays at 24,000. A counter that overcounts therefore still reads high in clean air, by up to its whole excess, though its hours show its efficiency. To allow for it in full, rule 4 would have to be about the coincidence correction alone, and restoring would have to accept totals between 0 and 1.
+None.
 
 ## Rules that must always hold
 1. An hour is valid exactly when its good minutes reach the minimum that it began with, and an invalid hour has no averages.

@@ -212,7 +212,7 @@ Raw counts peak at a factor of e, about 2.72. With the example's beam and flow, 
 ### The counter's efficiency
 `efficiency_percent` is how many particles the counter sees for the reference counter's 100. It's one whole number for all channels, from 50 to 120, and `EfficiencyPercent.of(number)` returns none for any other. After the correction for coincidence, each channel is multiplied by 100 and divided by it. Those are the counts that `add` returns, and that go into the hour. `Beam.correct` gives the correction for coincidence alone.
 
-**A corrected count is never below its raw count, so an efficiency above 100% only takes back what the correction for coincidence added.** At 110%, a raw 1,500,000 in smoke becomes 1,646,231.3, but a raw 24,000 in clean air stays 24,000, and not 21,872.7. So a counter that overcounts still reads high in clean air. NOTES.md asks the owner about that.
+**A corrected count is never below its raw count, so an efficiency above 100% only takes back what the correction for coincidence added.** At 110%, a raw 1,500,000 in smoke becomes 1,646,231.3, but a raw 24,000 in clean air stays 24,000, and not 21,872.7. That's a limit: a counter that overcounts still reads high in clean air, by up to its whole excess. A network that wants the full allowance above 100% can leave the setting at 100, and rescale its uploads.
 
 To apply a new certificate, save, and restore with the new settings. The hour that's being filled keeps the old efficiency.
 
