@@ -273,7 +273,7 @@ The proofs rely on the claims of Stet's standard library, and on memory not runn
 - That the correction for coincidence is the right size and the same for each channel, and which minutes are capped. It's compared with bisection, and with a simulated counter, but not with a real instrument.
 - The example's loop, both as it's written here and in the demo:
   - Stray and repeated minutes change no upload, and it recovers from a clock that's set back.
-  - A counter that keeps sending loses no minute, however late they are. The clock finishes an hour only after 5 quiet minutes.
+  - A counter that keeps sending in order, with gaps of under 5 minutes while the logger is on, loses no minute, however late they are. The clock finishes an hour only after 5 quiet minutes.
   - A minute with no flow is dropped, whatever its counts and flags.
   - Each failed write is logged with its area, and nothing is uploaded until one succeeds.
   - With failed writes and power cuts, the server never gets two different reports under one serial number.
