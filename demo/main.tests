@@ -433,3 +433,83 @@ test "no hour waits for the flash without a line in the log that says why" (pass
     }
   }
 }
+
+test "a minute is accepted from the moment that it starts, and no sooner" {
+  var site = Site.new()
+  Log.lines.clear()
+  site.pass(clean_minute(at(6, 0)), at(6, 0))
+  site.pass(clean_minute(at(6, 1)), at(6, 1) - 1us)
+  expect Log.lines is [line] and line.contains("in the future")
+  expect site.station.averager.current?.reported_minutes == 1
+  site.pass(clean_minute(at(6, 1)), at(6, 2))
+  expect site.station.averager.current?.good_minutes == 2
+}
+
+test "a stopped pump's minute keeps its own flags, and is judged by its hour's settings" {
+  var site = Site.new()
+  site.station.averager =
+    Averager<3, 24>.new(Settings { ..settings, disqualifying_flags: particles.laser_fault })
+  site.add(at(6, 0), at(6, 49))
+  site.reboot()
+  site.pass(Minute { ..stopped_minute(at(6, 50)), flags: particles.laser_fault }, at(6, 51))
+  expect site.station.averager.current?.good_minutes == 50
+  site.pass(stopped_minute(at(6, 51)), at(6, 52))
+  site.pass(stopped_minute(at(7, 0)), at(7, 1))
+  average = if settings.efficiency_percent == 92 { "25639.4" } else { "23588.2" }
+  expect site.uploads() == [Upload { ..valid(at(6, 0), 51), first_average: average }]
+  expect site.uplink.received[0].reported_minutes == 52
+  expect site.station.averager.current is some(hour)
+    and (hour.reported_minutes, hour.good_minutes) == (1, 0)
+}
+
+test "with both areas damaged, the station says so, and starts again from serial number 0" {
+  var site = Site.new()
+  site.add(at(6, 0), at(7, 29))
+  site.flash.first[100] ^= 1
+  site.flash.second[100] ^= 1
+  Log.lines.clear()
+  site.station = Station.boot(site.flash)
+  expect Log.lines is [line]
+    and line.contains("the first area is damaged, and the second is damaged")
+
+  site.add(at(7, 30), at(8, 0))
+  expect site.uploads() == [valid(at(6, 0), 60), invalid(at(7, 0), 30)]
+  expect site.uplink.received.map(hour => hour.serial) == [0, 0]
+  expect site.station.averager.lost_hours() == 0
+}
+
+test "a reboot with a worn-out area loses all since the last good save, and doesn't count it" {
+  var site = Site.new()
+  site.add(at(6, 0), at(7, 28))
+  for now in minutes(at(7, 30), at(9, 29)) {
+    _ = site.pass_with_worn(:second, clean_minute(now - 1m), now)
+  }
+
+  site.reboot()
+  site.add(at(9, 29), at(10, 0))
+  expect site.uploads() == [valid(at(6, 0), 60), invalid(at(7, 0), 29), invalid(at(9, 0), 31)]
+  expect site.uplink.received.map(hour => hour.serial) == [0, 1, 2]
+  expect site.station.averager.lost_hours() == 0
+}
+
+test "when the uplink is back, one pass uploads the newest 24 hours, even after a reboot" {
+  var site = Site.new()
+  site.uplink.is_up = false
+  site.add(at(6, 0), at(24 + 12, 0))
+  site.reboot()
+  site.uplink.is_up = true
+  site.add(at(24 + 12, 1), at(24 + 12, 1))
+  expect site.uploads() == List.filled_by(24, number => valid(at(12 + number, 0), 60))
+  expect site.uplink.received.map(hour => hour.serial)
+    == List.filled_by(24, number => u64(6 + number))
+  expect site.station.averager.lost_hours() == 6
+}
+
+test "a clock that's set back makes the five quiet minutes that much longer" {
+  var site = Site.new()
+  site.add(at(6, 0), at(6, 59))
+  site.idle(at(6, 51), at(7, 4))
+  expect site.uploads() == []
+  site.pass(none, at(7, 5))
+  expect site.uploads() == [valid(at(6, 0), 60)]
+}

@@ -46,6 +46,21 @@ test "with a smaller capacity, the oldest hours are pushed out and counted as lo
   expect_kept<1>(save, [(at(10, 0), 4)], 4)
 }
 
+test "areas that shrink with the capacity cut off a save that needs more room" {
+  var averager = Averager<3, 24>.new(settings_at(92))
+  add_range(edit averager, at(0, 0), at(20, 0), 1h)
+  save = saved(edit averager)
+  expect save.size == 1080
+
+  smaller = Averager<3, 12>.restore(save, save, settings_at(92)).averager
+  expect smaller.lost_hours() == 8 and starts_and_serials(smaller)[0] == (at(8, 0), 8)
+  expect Averager<3, 12>.max_save_size() == 696
+  expect Averager<3, 12>.restore(save[..696], save[..696], settings_at(92)) fails NoUsableSave {
+    first: :damaged,
+    second: :damaged,
+  }
+}
+
 // Returns saves of 10, 20 and 30 minutes. The last is by an averager that was restored.
 fn three_saves() -> (List<u8>, List<u8>, List<u8>) {
   var averager = Averager<3, 24>.new(settings)
