@@ -3,36 +3,54 @@ Corrects an optical particle counter's counts for coincidence loss and for its c
 
 Add it to your program with `stet add DIR station/particles`, where DIR is this folder. Ship the program with `stet release`, or with `stet release FILE --lib c` if it's a library for other firmware.
 
-```stet
-import station/particles { Area, Averager, Beam, Hour, Minute, SaveBuffer, Settings }
+<!-- test/readme.sh runs the code whose fences are marked file=, and compares station.stet with demo/station.stet. -->
 
-const settings = Settings {
+This is the sampling loop, which is demo/station.stet. Copy it to src/station.stet.
+
+```stet file=station.stet
+import station/particles { Area, Averager, Beam, Hour, Minute, Settings }
+
+// The counter has this many size channels, and this many finished hours can wait for upload.
+pub const channels = 3
+pub const capacity = 24
+
+pub const example_settings = Settings {
   beam: Beam { transit_ns: 6000, at_flow_ml_per_minute: 1200 },
   disqualifying_flags: particles.laser_fault | particles.flow_fault | particles.saturation,
   min_good_minutes: 45,
-  efficiency_percent: 92,  // From the counter's certificate. It's 100 if it's left out.
+  efficiency_percent: 92,
 }
 
-// The counter has 3 size channels, and up to 24 finished hours can wait for upload.
-type Station {
-  averager: Averager<3, 24>,
+pub trait Flash {
+  // Returns true once all the bytes are safely in the area.
+  write(edit self, area: Area, bytes: [u8]) -> Bool
+}
+
+pub trait Uplink {
+  // Returns true if the server has the hour.
+  send(edit self, hour: Hour<channels>) -> Bool
+}
+
+pub type Station {
+  pub readonly averager: Averager<channels, capacity>,
   next_area: Area,
   // When the loop last accepted a minute, or else made its first pass since the boot.
   quiet_since: Moment? = none,
 }
 
-fn Station.boot(flash: Flash) -> Station {
-  restored = Averager<3, 24>.restore(flash.first, flash.second, settings) catch refusal {
+// Carries on from what's in the two areas of flash.
+pub fn Station.boot(first: [u8], second: [u8], settings: Settings) -> Station {
+  restored = Averager<channels, capacity>.restore(first, second, settings) catch refusal {
     Log.line("starting anew, since {refusal}")
-    return Station { averager: Averager<3, 24>.new(settings), next_area: :first }
+    return Station { averager: Averager<channels, capacity>.new(settings), next_area: :first }
   }
 
   Station { averager: restored.averager, next_area: restored.area.other() }
 }
 
 // Returns true if the save is in flash. Call it before a shutdown too.
-fn Station.save(edit self, edit flash: Flash) -> Bool {
-  var buffer = Averager<3, 24>.save_buffer()
+pub fn Station.save(edit self, edit flash: any Flash) -> Bool {
+  var buffer = Averager<channels, capacity>.save_buffer()
   size = @averager.save(edit buffer) catch _ { panic("the buffer has room for any save") }
 
   // After a write that failed, the other area has the only good save, so this one is tried again.
@@ -47,8 +65,14 @@ fn Station.save(edit self, edit flash: Flash) -> Bool {
 
 // One pass of the sampling loop, which runs even when the counter sends nothing. The clock has to
 // be set before the first.
-fn Station.step(edit self, minute: Minute<3>?, now: Moment, edit flash: Flash) {
-  is_accepted = minute is some(arrived) and record(edit @averager, arrived, now)
+pub fn Station.step(
+  edit self,
+  minute: Minute<channels>?,
+  now: Moment,
+  edit flash: any Flash,
+  edit uplink: any Uplink,
+) {
+  is_accepted = minute is some(arrived) and @record(arrived, now)
   if is_accepted or @quiet_since is none { @quiet_since = now }
 
   // Minutes that were held up may still be on their way, and a finished hour would refuse them.
@@ -57,62 +81,76 @@ fn Station.step(edit self, minute: Minute<3>?, now: Moment, edit flash: Flash) {
   // An hour has to be saved as finished before it's sent. Otherwise a power cut could reopen it,
   // and the server would get another report under the same serial number.
   if not @save(edit flash) { return }
-  while @averager.next_upload() is some(hour) and upload(hour) { @averager.confirm_upload(hour) }
+  while @averager.next_upload() is some(hour) and uplink.send(hour) {
+    @averager.confirm_upload(hour)
+  }
 }
 
 // Adds a minute that arrived when the station's clock said `now`. Returns true if it was accepted,
 // even as a dropped one.
-fn record(edit averager: Averager<3, 24>, take minute: Minute<3>, now: Moment) -> Bool {
+fn Station.record(edit self, arrived: Minute<channels>, now: Moment) -> Bool {
   // A minute from the future would finish the current hour, and hold up the real ones.
-  if minute.start > now {
-    Log.line("the minute of {minute.start} is in the future")
+  if arrived.start > now {
+    Log.line("the minute of {arrived.start} is in the future")
     return false
   }
 
   // A stopped pump would pass for clean air, and the counter may raise no flag for it.
+  var minute = arrived
   if minute.flow_ml_per_minute == 0 { minute.flags |= particles.flow_fault }
 
-  _ = averager.add(minute) catch refusal {
+  _ = @averager.add(minute) catch refusal {
     Log.line("{refusal}")
 
     // An old minute may only be a repeat. It's the clock that shows when it has been set back.
     due = minute.start + refusal.behind
     if due - now < 1h { return false }
-    averager.restart()
-    averager.add(minute) catch _ { panic("any time is accepted after a restart") }
+    @averager.restart()
+    @averager.add(minute) catch _ { panic("any time is accepted after a restart") }
   }
 
   true
 }
+```
 
-// Stands in for the station's two areas of flash.
-type Flash { first: SaveBuffer<3, 24>, second: SaveBuffer<3, 24> }
+This src/main.stet runs it, with stand-ins for your flash, uplink, counter and clock.
 
-// Returns true once all the bytes are safely in the area.
-fn Flash.write(edit self, area: Area, bytes: [u8]) -> Bool {
-  edit cells = if area is :first { @first } else { @second }
-  cells[..bytes.size].copy_from(bytes)
-  true
+```stet file=main.stet
+import station/particles { Area, Averager, Hour, Minute, SaveBuffer }
+import ./station { Flash, Station, Uplink, capacity, channels, example_settings }
+
+type Memory { first: SaveBuffer<channels, capacity>, second: SaveBuffer<channels, capacity> }
+
+pub Memory is Flash {
+  fn write(edit self, area: Area, bytes: [u8]) -> Bool {
+    edit cells = if area is :first { @first } else { @second }
+    cells[..bytes.size].copy_from(bytes)
+    true
+  }
 }
 
-// Stands in for the uplink. Returns true if the server has the hour.
-fn upload(hour: Hour<3>) -> Bool {
-  fine = hour.averages().map(averages => averages.channels[0].to_fixed(1)) else "invalid"
-  percent = hour.settings.efficiency_percent
-  Console.print("{hour.start()}: {fine} at {percent}%, with {hour.capped_minutes} minutes capped")
-  true
+type Printer {}
+
+pub Printer is Uplink {
+  fn send(edit self, hour: Hour<channels>) -> Bool {
+    fine = hour.averages().map(averages => averages.channels[0].to_fixed(1)) else "invalid"
+    percent = hour.settings.efficiency_percent
+    Console.print("{hour.start()}: {fine} at {percent}%, with {hour.capped_minutes} minutes capped")
+    true
+  }
 }
 
 fn main() {
-  blank = Averager<3, 24>.save_buffer()
-  var flash = Flash { first: blank, second: blank }
-  var station = Station.boot(flash)
+  blank = Averager<channels, capacity>.save_buffer()
+  var flash = Memory { first: blank, second: blank }, uplink = Printer {}
+  var logger = Station.boot(flash.first, flash.second, example_settings)
   for number in 0..=60 {
-    if number == 30 { station = Station.boot(flash) }  // The power is cut at half past.
+    // The power is cut at half past.
+    if number == 30 { logger = Station.boot(flash.first, flash.second, example_settings) }
 
     start = Moment.from_seconds(1_799_301_600) + 1m * number
-    minute = Minute { start, counts: [24_000, 900, 3], flow_ml_per_minute: 1200, flags: 0 }
-    station.step(minute, start + 1m, edit flash)  // A real station reads its clock.
+    minute = Minute { start, counts: [24_000, 900, 3], flow_ml_per_minute: 1200 }
+    logger.step(minute, start + 1m, edit flash, edit uplink)
   }
 }
 ```
@@ -271,7 +309,7 @@ The proofs rely on the claims of Stet's standard library, and on memory not runn
 ## What's only tested
 - That a program which adds the package can be released. The scripts in test/ release the example, each call alone, two other sizes and a C library. slow/release_sizes.sh tries up to 1,000 channels and 100,000 hours.
 - That the correction for coincidence is the right size and the same for each channel, and which minutes are capped. It's compared with bisection, and with a simulated counter, but not with a real instrument.
-- The example's loop, both as it's written here and in the demo:
+- The example's loop:
   - Stray and repeated minutes change no upload, and it recovers from a clock that's set back.
   - A counter that keeps sending in order, with gaps of under 5 minutes while the logger is on, loses no minute, however late they are. The clock finishes an hour only after 5 quiet minutes.
   - A minute with no flow is dropped, whatever its counts and flags.

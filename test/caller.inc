@@ -10,9 +10,9 @@ new_caller() {
   stet add "$package" station/particles > /dev/null
 }
 
-# Prints README.md's example.
-example() {
-  awk '/^```/ { inside = /^```stet/; next } inside' "$package/README.md"
+# Prints the code in README.md whose fence is marked file=$1.
+readme_file() {
+  awk -v fence="\`\`\`stet file=$1" '/^```/ { inside = $0 == fence; next } inside' "$package/README.md"
 }
 
 # Fails unless the two are the same.
@@ -20,10 +20,14 @@ expect_same() {
   [ "$1" = "$2" ] || { printf 'got:      %s\nexpected: %s\n' "$1" "$2" >&2; exit 1; }
 }
 
-# Releases README.md's example with $1 channels and a capacity of $2. It has to report one valid hour.
-release_example_at() {
+# Releases README.md's loop with $1 channels and a capacity of $2. It has to report one valid hour.
+release_loop_at() {
   echo "$1 channels, and a capacity of $2"
-  example | sed "s/<3, 24>/<$1, $2>/g; s/<3>/<$1>/g; s/\[24_000, 900, 3\]/[0; $1]/" > src/main.stet
+  readme_file station.stet |
+    sed "s/const channels = .*/const channels = $1/; s/const capacity = .*/const capacity = $2/" \
+    > src/station.stet
+  expect_same "$(grep -c -e "const channels = $1\$" -e "const capacity = $2\$" src/station.stet)" 2
+  readme_file main.stet | sed 's/counts: \[[^]]*\]/counts: [0; channels]/' > src/main.stet
   stet release
   expect_same "$(out/main)" "2027-01-07T06:00:00.000Z: 0.0 at 92%, with 0 minutes capped"
 }

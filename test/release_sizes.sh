@@ -4,5 +4,5 @@ set -eu
 . test/caller.inc
 
 new_caller
-release_example_at 32 168
-release_example_at 5 48
+release_loop_at 32 168
+release_loop_at 5 48
