@@ -1,4 +1,6 @@
 import random
+import ./particles { Averager, Minute }
+import ./tests/helpers { at, in_words, settings_at }
 
 // At this flow, a million counts a minute are a load of 0.1.
 const beam = Beam { transit_ns: 6000, at_flow_ml_per_minute: 1000 }
@@ -40,6 +42,14 @@ test "counts beyond the peak are capped" {
   expect not beam.correct([3_678_794], 1000).is_capped
   expect beam.correct([3_678_795], 1000).is_capped
   expect beam.correct([0xffff_ffff, 0xffff_ffff], 1000).is_capped
+}
+
+test "smoke far denser than the peak reads as clean air, unless the counter flags it" {
+  // These are the raw counts for a true 100,000,000.
+  smoke = Minute { start: at(6, 0), counts: [4539, 0, 0], flow_ml_per_minute: 1200 }
+  var averager = Averager<3, 24>.new(settings_at(92))
+  expect in_words(averager.add(smoke)) == "good 4935.9 0.0 0.0"
+  expect averager.add(Minute { ..smoke, start: at(6, 1), flags: particles.saturation }) is :dropped
 }
 
 test "counts with no flow are capped" {

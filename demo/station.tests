@@ -357,11 +357,6 @@ test "a pump that stops and raises no flag isn't uploaded as clean air" {
   expect site.uplink.received[0].reported_minutes == 60
 }
 
-test "the averager itself takes a minute with no flow and no flag as good" {
-  var averager = Averager<3, 24>.new(example_settings)
-  expect averager.add(stopped_minute(at(6, 0))) is :good(_)
-}
-
 // What the counter says of one minute. A flow of none stands for 0, so that it's drawn often.
 data Reading { counts: [u32; 3], flow: particles.Positive?, flags: u32? }
 

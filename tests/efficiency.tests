@@ -1,15 +1,7 @@
 import particles { Averager, EfficiencyPercent, Minute, Outcome }
-import ./station {
-  add_range, at, bits_of, erased, figures, in_full, minute_at, saved, settings, settings_at,
+import ./helpers {
+  add_range, at, bits_of, erased, in_full, in_words, minute_at, saved, settings, settings_at,
   uploads, waiting,
-}
-
-fn in_words(outcome: Outcome<3>) -> Text {
-  match outcome {
-    :good(counts) => "good {figures(counts)}"
-    :capped(counts) => "capped {figures(counts)}"
-    :dropped => "dropped"
-  }
 }
 
 fn outcome_at(percent: EfficiencyPercent, counts: [u32; 3], flow: u32 = 1200) -> Outcome<3> {
@@ -55,14 +47,6 @@ test "whether a minute is capped goes by its raw counts" {
   percent = each(50..=120)
   expect outcome_at(percent, [3_678_794, 0, 0]) is :good(_)
   expect outcome_at(percent, [3_678_795, 0, 0]) is :capped(_)
-}
-
-test "smoke far denser than the peak reads as clean air, unless the counter flags it" {
-  // These are the raw counts for a true 100,000,000.
-  smoke = Minute { start: at(6, 0), counts: [4539, 0, 0], flow_ml_per_minute: 1200 }
-  var averager = Averager<3, 24>.new(settings_at(92))
-  expect in_words(averager.add(smoke)) == "good 4935.9 0.0 0.0"
-  expect averager.add(Minute { ..smoke, start: at(6, 1), flags: particles.saturation }) is :dropped
 }
 
 test "at 100%, no bit of the coincidence correction changes" (raw: [u32; 3], flow: u32) {

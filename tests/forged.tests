@@ -1,7 +1,7 @@
 // Saves that have a right checksum, but that no averager wrote. The offsets are README.md's.
 import crc
 import particles { Averager, NoUsableSave, Unusable }
-import ./station { add_range, at, minute_at, saved, settings, settings_at }
+import ./helpers { add_range, at, minute_at, saved, settings, settings_at }
 
 const waiting_at = 68
 const filling_at = 68 + 2 * 48

@@ -3,7 +3,7 @@ import particles {
   Averager, Beam, EfficiencyPercent, Hour, Minute, NoUsableSave, OutOfOrder, Outcome, Settings,
 }
 import random
-import ./station { erased, saved }
+import ./helpers { erased, saved }
 
 const capacity = 2
 const usual_beam = Beam { transit_ns: 6000, at_flow_ml_per_minute: 1000 }

@@ -1,8 +1,9 @@
 import particles {
-  Area, Averager, Beam, EfficiencyPercent, Minute, NoUsableSave, OutOfOrder, Settings,
+  Area, Averager, Beam, Counts, EfficiencyPercent, Minute, NoUsableSave, OutOfOrder, Settings,
 }
-import ./station {
-  add_range, at, bits_of, erased, in_full, minute_at, saved, settings, settings_at, waiting,
+import ./helpers {
+  add_range, at, bits_of, erased, in_full, in_words, minute_at, saved, settings, settings_at,
+  waiting,
 }
 
 fn half_hour_saved() -> List<u8> {
@@ -193,6 +194,8 @@ type Pause = Int where -2 <= it <= 70
 
 type Call = add(Pause, [u32; 3], u32, Bool) | wait(Pause) | upload | restart
 
+fn in_bits(counts: Counts<3>) -> Text { "{bits_of(counts)}" }
+
 // Returns every answer that the calls get, and all that can be seen after each.
 fn answers(calls: [Call], percent: EfficiencyPercent, has_power_cuts: Bool) -> List<Text> {
   var averager = Averager<3, 2>.new(settings_at(percent)), now = at(6, 0), seen = List<Text>()
@@ -211,15 +214,7 @@ fn answers(calls: [Call], percent: EfficiencyPercent, has_power_cuts: Bool) -> L
           flags: if is_bad { 1 } else { 0 },
         }
 
-        seen.push(
-          match averager.add(minute) {
-            :good(corrected) => "good {bits_of(corrected)}"
-            :capped(corrected) => "capped {bits_of(corrected)}"
-            :dropped => "dropped"
-          } catch refusal {
-            "{refusal}"
-          }
-        )
+        seen.push(in_words(averager.add(minute), in_bits) catch refusal { "{refusal}" })
       }
       :wait(pause) => averager.finish_if_over(now + 1m * pause)
       :upload => if averager.next_upload() is some(hour) { averager.confirm_upload(hour) }

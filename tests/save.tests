@@ -1,6 +1,6 @@
 import codec
 import particles { Averager, BufferTooSmall, Minute }
-import ./station { add_range, at, erased, minute_at, saved, settings, settings_at, waiting }
+import ./helpers { add_range, at, erased, minute_at, saved, settings, settings_at, waiting }
 
 test "with 32 channels and no hour waiting, a save fits in 512 bytes, and takes no more room" {
   var averager = Averager<32, 168>.new(settings), buffer = erased(512)

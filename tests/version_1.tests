@@ -1,7 +1,7 @@
 // Saves that the package wrote in version 1 of the format. Stations still have such saves in their
 // flash, so these bytes must never be brought up to date.
 import particles { Averager }
-import ./station {
+import ./helpers {
   add_range, at, erased, from_hex, in_full, saved, settings, settings_at, uploads, waiting,
 }
 
