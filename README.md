@@ -304,7 +304,7 @@ The proofs rely on the claims of Stet's standard library, and on memory not runn
 ## What's checked at run time
 - `Averager.new` and `restore` panic if the capacity is 0. A `Beam` can't have a 0 in it, the minimum has to be from 1 to 60, and the efficiency from 50 to 120.
 - `add`, `finish_if_over` and `restart` panic if the count of lost hours would reach 2^64. That's the one call of `panic` that `stet add` reports.
-- The package has no unproved guards, but a caller's release still tests about 40 of them as it runs: the indexes, sums and conditions whose proofs need the package's claims. It proves that most of those can't fail, at your own sizes. It reports the other five, in saving.stet, as places where the package can panic, since it leaves their proofs to the package. They're sums of times in `restore`, and are the same at every size.
+- The package has no unproved guards, but a caller's release still tests about 30 of them as it runs: the indexes, sums and conditions whose proofs need the package's claims. It proves that those can't fail, at your own sizes.
 
 ## What's only tested
 - That a program which adds the package can be released. The scripts in test/ release the example, each call alone, two other sizes and a C library. slow/release_sizes.sh tries up to 1,000 channels and 100,000 hours.

@@ -3,12 +3,9 @@
 import ./coincidence { Beam }
 import ./counts { Counts }
 import ./efficiency { EfficiencyPercent }
+import ./timing { max_minutes }
 
 pub type MinGoodMinutes = Int where 1 <= it <= 60
-
-// A counter's minutes needn't line up with the clock's, so an hour can have the middles of a few
-// more than 60.
-const max_minutes = 62
 
 pub data Settings {
   beam: Beam,

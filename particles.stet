@@ -1,5 +1,9 @@
 // Corrects an optical particle counter's counts for coincidence loss, and rolls them into hourly
 // averages for a station to upload. It reads no clock, does no I/O and uses no heap.
+//
+// The code gets its rules of time from timing.stet. The claims and spec functions spell out their
+// own figures on purpose, in microseconds, so that a slip there can't change both. Only the claims
+// that say so use the code's checks.
 
 pub module
 
@@ -13,6 +17,7 @@ import ./counts
 import ./efficiency
 import ./hour
 import ./layout { Header }
+import ./timing { long_ago, minute_micros }
 
 pub type Positive = coincidence.Positive
 
@@ -51,8 +56,8 @@ pub type Averager<n, capacity> {
   // The hour that's being filled.
   pub readonly current: Hour<n>?,
   finished: Backlog<Hour<n>, capacity>,
-  // When the next minute should start, going by those so far. It's in microseconds from 1970, since
-  // it can be beyond the last Moment.
+  // When the next minute should start, going by those so far. It's in microseconds from 1970, and
+  // is `long_ago` if there have been none since the last restart.
   next_start: Int,
   // The end of the last hour that `finish_if_over` finished, in the same units.
   closed_until: Int,
@@ -60,28 +65,30 @@ pub type Averager<n, capacity> {
   // The number of the last save, whether this averager made it or was restored from it.
   save_number: u64 = 0,
 }
-  claim long_ago <= @next_start <= -long_ago and long_ago <= @closed_until <= -long_ago
+  claim -(1 << 60) <= @next_start <= 1 << 60 and -(1 << 60) <= @closed_until <= 1 << 60
   claim if @current is some(open) {
-    open.reported_minutes >= 1 and @closed_until < 60 * (open.number + 1) * minute_micros
+    open.reported_minutes >= 1 and @closed_until < hour_begins(open.number + 1)
   }
 
-  // The hour's minutes have used up this much of it, which limits how many it can have.
+  // The hour's minutes have used up this much of it, which limits how many it can have. Each takes
+  // at least 59 seconds. The 29 is the 30 by which the first may start before the hour, less the
+  // second by which that one is longer.
   claim if @current is some(open) {
-    @next_start - 60 * open.number * minute_micros
-      >= 59_000_000 * open.reported_minutes - 29_000_000
+    @next_start - hour_begins(open.number) >= 59_000_000 * open.reported_minutes - 29_000_000
   }
 
   // The hour has only its own minutes, and it's too late to add any of them again.
   claim if @current is some(open) {
     every at, minute in open.history {
-      minute_number(minute.start).floor_div(60) == open.number
+      hour_with_middle_of(minute) == open.number
         and minute.start.micros() + 60_000_000 + 59_000_000 * (open.history.size - 1 - at)
           <= @next_start
     }
   }
 
   // An hour can't reach its minimum on minutes that overlap, since any run of them takes nearly as
-  // long as that many minutes should.
+  // long as that many minutes should. Here the 29 is the 30 by which the last may be early, less
+  // the second by which the first is longer.
   claim if @current is some(open) {
     every at, minute in open.history {
       every earlier in 0..at {
@@ -97,20 +104,12 @@ pub type Averager<n, capacity> {
     @finished.get(at) is some(waiting) and @age_of(waiting) == @finished.size - at
   }
 
-  // Restoring never takes a real averager's times or hours for impossible ones.
+  // Restoring never takes a real averager's times or hours for impossible ones. So these two use
+  // the very checks that it makes.
   claim are_possible_times(@next_start, @closed_until, @current)
   claim every at in 0..@finished.size {
     @finished.get(at) is some(waiting) and could_be_held(waiting)
   }
-
-// In microseconds from 1970, this is far earlier than any Moment.
-const long_ago = -(1 << 60)
-
-const minute_micros = 60_000_000
-const hour_micros = 60 * minute_micros
-
-// A counter's clock may run fast, but its minutes can't keep coming any sooner than this.
-const shortest_minute_micros = 59_000_000
 
 pub fn Averager.new<n, capacity>(settings: Settings) -> Averager<n, capacity> {
   require capacity > 0
@@ -137,7 +136,7 @@ pub fn Averager.new<n, capacity>(settings: Settings) -> Averager<n, capacity> {
 // finished first. A repeat is told by its distance from the minutes so far, and not by the clock,
 // since a counter's minutes may start on any second.
 pub fn Averager.add<n, capacity>(edit self, minute: Minute<n>) -> Outcome<n> fails OutOfOrder {
-  spec hour_number = minute_number(minute.start).floor_div(60)
+  spec hour_number = hour_with_middle_of(minute)
   spec applied = (old self).settings_for(hour_number)
 
   claim never allocates
@@ -198,11 +197,10 @@ pub fn Averager.add<n, capacity>(edit self, minute: Minute<n>) -> Outcome<n> fai
       }
   }
 
-  start = minute.start.micros()
-  minutes_late = nearest_minutes(start - max(@next_start, @closed_until))
+  minutes_late = timing.nearest_minutes(minute.start.micros() - max(@next_start, @closed_until))
   if minutes_late < 0 { fail OutOfOrder { behind: 1m * -minutes_late } }
 
-  this_hour = minute_number(minute.start).floor_div(60)
+  this_hour = timing.hour_of(minute.start)
   if @current?.number != this_hour {
     finish_hour(edit @current, edit @finished, edit @next_serial)
   }
@@ -210,7 +208,7 @@ pub fn Averager.add<n, capacity>(edit self, minute: Minute<n>) -> Outcome<n> fai
   var open = @current else Hour<n>.new(this_hour, @settings, @next_serial)
   outcome = open.add(minute)
   @current = open
-  @next_start = max(start + minute_micros, @next_start + shortest_minute_micros)
+  @next_start = timing.next_start_after(minute.start, @next_start)
   outcome
 }
 
@@ -225,22 +223,24 @@ pub fn Averager.finish_if_over<n, capacity>(edit self, now: Moment) {
 
   claim @settings == old @settings and @next_start == old @next_start
   claim @save_number == old @save_number
-  claim if old @current is some(open) and now.micros() >= (60 * open.number + 61) * minute_micros {
+  claim if old @current is some(open)
+      and now.micros() >= hour_begins(open.number + 1) + 60_000_000 {
     @current is none
       and @has_kept_hour_of(old self)
-      and @closed_until == 60 * (open.number + 1) * minute_micros
+      and @closed_until == hour_begins(open.number + 1)
   } else {
     identical(self, old self)
   }
 
-  end = 60 * ((@current?.number else return) + 1) * minute_micros
+  end = timing.end_of_hour(@current?.number else return)
   if now.micros() < end + minute_micros { return }
   finish_hour(edit @current, edit @finished, edit @next_serial)
   @closed_until = end
 }
 
-// Finishes the current hour as it stands, and accepts a minute of any time next. It's for a
-// shutdown, or a clock that was set back. A clock hour may then be reported a second time.
+// Finishes the current hour as it stands, and accepts a minute of any time next. It's for a clock
+// that was set back. Don't call it before a shutdown, since that splits the hour into two reports,
+// and lets repeats in. Save instead.
 pub fn Averager.restart<n, capacity>(edit self) {
   claim never allocates
   claim never frees
@@ -317,15 +317,13 @@ pub fn Averager.lost_hours<n, capacity>(self) -> u64 {
   @finished.lost
 }
 
-// Counts clock minutes from the start of 1970, to the one that has the middle of this minute.
-fn minute_number(start: Moment) -> Int { nearest_minutes(start.micros()) }
+// ## Terms for the claims
 
-fn nearest_minutes(micros: Int) -> Int {
-  require micros < 1 << 62
+// When the hour of this number begins, in microseconds from 1970.
+spec fn hour_begins(number: Int) -> Int { number * 3_600_000_000 }
 
-  claim -30_000_000 <= micros - result * 60_000_000 < 30_000_000
-
-  (micros + minute_micros / 2).floor_div(minute_micros)
+spec fn hour_with_middle_of<n>(minute: Minute<n>) -> Int {
+  (minute.start.micros() + 30_000_000).floor_div(3_600_000_000)
 }
 
 // When the next minute is due, in microseconds from 1970.
@@ -343,7 +341,7 @@ pub spec fn Averager.is_past<n, capacity>(self, start: Moment) -> Bool {
 
 // Whether `finish_if_over` has finished this clock hour, or a later one, since the last restart.
 pub spec fn Averager.has_closed<n, capacity>(self, hour: Hour<n>) -> Bool {
-  @closed_until >= 60 * (hour.number + 1) * minute_micros
+  @closed_until >= hour_begins(hour.number + 1)
 }
 
 // Whether the hour that `before` was filling, if any, is now the newest of the finished ones, and

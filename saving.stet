@@ -28,9 +28,6 @@ NoUsableSave is Shown {
   fn text(self) -> Text { "the first area {@first}, and the second {@second}" }
 }
 
-// The number of the hour that has the last Moment.
-const last_hour = (1 << 59) / hour_micros
-
 // The most bytes that a save can need, which is with the backlog full and an hour being filled.
 pub fn Averager.max_save_size<n, capacity>() -> Int {
   claim never allocates
@@ -206,36 +203,23 @@ fn has_possible_counts(header: Header) -> Bool {
   i128(header.lost) + header.waiting <= header.next_serial < 1 << 63
 }
 
-// An hour is begun by a minute, which has to start at some Moment.
 fn could_be_held<n>(held: Hour<n>) -> Bool {
-  held.reported_minutes >= 1 and -last_hour - 1 <= held.number <= last_hour
+  held.reported_minutes >= 1 and timing.HourNumber.of(held.number) is not none
 }
 
 // Whether any calls could leave an averager with these times, while it's filling that hour.
 fn are_possible_times<n>(next_start: Int, closed_until: Int, current: Hour<n>?) -> Bool {
-  is_closed = closed_until != long_ago
-  if is_closed and not is_end_of_hour(closed_until) { return false }
+  closed_hour = timing.hour_ending_at(closed_until)
+  if closed_hour is none and closed_until != long_ago { return false }
   if current is some(open) {
-    if not could_be_held(open) { return false }
-    start = open.number * hour_micros
-    closed_until <= start and could_be_due(next_start, start, open.reported_minutes)
-  } else if is_closed {
-    could_be_due(next_start, closed_until - hour_micros, 1)
+    could_be_held(open)
+      and closed_until <= timing.start_of_hour(open.number)
+      and timing.could_be_due(next_start, open.number, open.reported_minutes)
+  } else if closed_hour is some(number) {
+    timing.could_be_due(next_start, number, 1)
   } else {
     next_start == long_ago
   }
-}
-
-fn is_end_of_hour(micros: Int) -> Bool {
-  micros % hour_micros == 0 and -last_hour <= micros / hour_micros <= last_hour + 1
-}
-
-// Whether the next minute could be due then, after at least this many in the hour from `start`.
-fn could_be_due(next_start: Int, start: Int, minutes: Int) -> Bool {
-  proved require long_ago <= start <= -long_ago and 0 <= minutes <= 62
-
-  start + shortest_minute_micros * minutes - 29_000_000 <= next_start
-    and next_start < start + hour_micros + shortest_minute_micros
 }
 
 fn Averager.header<n, capacity>(self) -> Header {
