@@ -1,6 +1,6 @@
 // One clock hour's totals, and the rules for which minutes go into them.
 
-import ./coincidence { Beam }
+import ./coincidence { Beam, Correction }
 import ./counts { Counts }
 import ./efficiency { EfficiencyPercent }
 import ./timing { max_minutes }
@@ -56,12 +56,13 @@ pub type Hour<n> {
     identical(@totals.channels[channel], good_total(@carried.totals, @history, @settings, channel))
   }
 
-  // No reading, however odd, makes a total negative, infinite or NaN.
+  // No reading, however odd, makes a total negative, infinite or NaN. The next claim implies this
+  // one today, but only by the code's own limits.
   claim every channel in 0..n {
     is_bounded(@totals.channels[channel], @good_minutes, @settings.efficiency_percent)
   }
 
-  // So restoring never takes a real total for an impossible one.
+  // Restoring never takes a real total for an impossible one.
   claim every channel in 0..n {
     is_possible_total(@totals.channels[channel], @good_minutes, @settings.efficiency_percent)
   }
@@ -123,46 +124,10 @@ internal fn Hour.restored<n>(
   }
 }
 
-// A corrected count is 0 or at least 1, as its raw count is. Not even a 0 is ever negative.
+// This is the check that restoring makes. A corrected count is 0 or at least 1, as its raw count
+// is. Not even a 0 is ever negative.
 fn is_possible_total(total: F64, good_minutes: Int, percent: EfficiencyPercent) -> Bool {
   total.bits() == 0 or 1.0 <= total <= F64(efficiency.max_count(percent)) * F64(good_minutes)
-}
-
-spec fn is_bounded(total: F64, good_minutes: Int, percent: EfficiencyPercent) -> Bool {
-  0.0 <= total <= (if percent >= 100 { 1.2e10 } else { 2.4e10 }) * F64(good_minutes)
-}
-
-proof fn possible_totals_are_bounded(total: F64, good_minutes: Int, percent: EfficiencyPercent) {
-  require 0 <= good_minutes <= max_minutes, is_possible_total(total, good_minutes, percent)
-
-  claim is_bounded(total, good_minutes, percent)
-}
-
-proof fn total_stays_possible(
-  total: F64,
-  good_minutes: Int,
-  percent: EfficiencyPercent,
-  raw: u32,
-  corrected: F64,
-) {
-  require 0 <= good_minutes < max_minutes, is_possible_total(total, good_minutes, percent)
-  require efficiency.is_plausible(corrected, raw, percent)
-
-  claim is_possible_total(total + corrected, good_minutes + 1, percent)
-  claim is_bounded(total + corrected, good_minutes + 1, percent)
-
-  // The largest count is far enough under the limit to leave room for rounding the sum.
-  most = efficiency.max_count(percent)
-  prove 10_000_000_000 <= most <= 24_000_000_000 and most * percent >= 1_199_999_999_000
-  prove corrected <= F64(most) - 1.0
-
-  if raw == 0 {
-    prove if total.bits() == 0 { (total + corrected).bits() == 0 }
-  } else {
-    prove total + corrected >= 1.0
-  }
-
-  possible_totals_are_bounded(total + corrected, good_minutes + 1, percent)
 }
 
 internal fn Hour.add<n>(edit self, minute: Minute<n>) -> Outcome<n> {
@@ -191,42 +156,37 @@ internal fn Hour.add<n>(edit self, minute: Minute<n>) -> Outcome<n> {
 
   claim @has_tallied(result, old self)
 
+  proof totals_stay_possible(self, minute.counts)
+
   @reported_minutes += 1
   @history = proof_only(@history + [minute])
   if (minute.flags & @settings.disqualifying_flags) != 0 { return :dropped }
 
-  correction = @settings.beam.correct(minute.counts, minute.flow_ml_per_minute)
-  corrected = efficiency.allow_for(@settings.efficiency_percent, correction.counts, minute.counts)
-  prove every channel in 0..n {
-    identical(corrected.channels[channel], corrected_count(minute, @settings, channel))
-  }
-
-  prove every channel in 0..n {
-    is_possible_total(
-      @totals.channels[channel] + corrected.channels[channel],
-      @good_minutes + 1,
-      @settings.efficiency_percent,
-    )
-      and is_bounded(
-        @totals.channels[channel] + corrected.channels[channel],
-        @good_minutes + 1,
-        @settings.efficiency_percent,
-      )
-  } by {
-    total_stays_possible(
-      @totals.channels[channel],
-      @good_minutes,
-      @settings.efficiency_percent,
-      minute.counts[channel],
-      corrected.channels[channel],
-    )
-  }
-
+  corrected = correct(minute, @settings)
   @good_minutes += 1
-  @totals += corrected
-  if not correction.is_capped { return :good(corrected) }
+  @totals += corrected.counts
+  if not corrected.is_capped { return :good(corrected.counts) }
   @capped_minutes += 1
-  :capped(corrected)
+  :capped(corrected.counts)
+}
+
+// Corrects a minute's counts for coincidence, and then for the counter's efficiency.
+fn correct<n>(minute: Minute<n>, settings: Settings) -> Correction<n> {
+  claim every channel in 0..n {
+    identical(result.counts.channels[channel], corrected_count(minute, settings, channel))
+  }
+
+  claim every channel in 0..n {
+    efficiency.is_plausible(
+      result.counts.channels[channel],
+      minute.counts[channel],
+      settings.efficiency_percent,
+    )
+  }
+
+  seen = settings.beam.correct(minute.counts, minute.flow_ml_per_minute)
+  counts = efficiency.allow_for(settings.efficiency_percent, seen.counts, minute.counts)
+  Correction { counts, is_capped: seen.is_capped }
 }
 
 pub fn Hour.start<n>(self) -> Moment {
@@ -291,6 +251,14 @@ internal fn Hour.is_same_report<n>(self, other: Hour<n>) -> Bool {
     and @good_minutes == other.good_minutes
     and @capped_minutes == other.capped_minutes
     and @totals == other.totals
+}
+
+// ## Terms for the claims
+
+// This has its own figures on purpose. `is_possible_total` is code, and takes its limit from
+// `efficiency.max_count`, so a slip in either could loosen the claim that uses it, but not this.
+spec fn is_bounded(total: F64, good_minutes: Int, percent: EfficiencyPercent) -> Bool {
+  0.0 <= total <= (if percent >= 100 { 1.2e10 } else { 2.4e10 }) * F64(good_minutes)
 }
 
 pub spec fn is_good<n>(minute: Minute<n>, settings: Settings) -> Bool {
@@ -365,4 +333,61 @@ pub spec fn Hour.has_tallied<n>(self, outcome: Outcome<n>, before: Hour<n>?) -> 
         :dropped => earlier
       })
     }
+}
+
+// ## Why a total keeps within both bounds
+
+proof fn totals_stay_possible<n>(hour: Hour<n>, raw: [u32; n]) {
+  require hour.good_minutes < max_minutes
+
+  spec percent = hour.settings.efficiency_percent
+
+  claim every channel in 0..n, corrected: F64 {
+    if efficiency.is_plausible(corrected, raw[channel], percent) {
+      total = hour.totals.channels[channel] + corrected
+      is_possible_total(total, hour.good_minutes + 1, percent)
+        and is_bounded(total, hour.good_minutes + 1, percent)
+    }
+  } by {
+    total_stays_possible(
+      hour.totals.channels[channel],
+      hour.good_minutes,
+      percent,
+      raw[channel],
+      corrected,
+    )
+  }
+}
+
+proof fn possible_totals_are_bounded(total: F64, good_minutes: Int, percent: EfficiencyPercent) {
+  require 0 <= good_minutes <= max_minutes, is_possible_total(total, good_minutes, percent)
+
+  claim is_bounded(total, good_minutes, percent)
+}
+
+proof fn total_stays_possible(
+  total: F64,
+  good_minutes: Int,
+  percent: EfficiencyPercent,
+  raw: u32,
+  corrected: F64,
+) {
+  require 0 <= good_minutes < max_minutes, is_possible_total(total, good_minutes, percent)
+  require efficiency.is_plausible(corrected, raw, percent)
+
+  claim is_possible_total(total + corrected, good_minutes + 1, percent)
+  claim is_bounded(total + corrected, good_minutes + 1, percent)
+
+  // The largest count is far enough under the limit to leave room for rounding the sum.
+  most = efficiency.max_count(percent)
+  prove 10_000_000_000 <= most <= 24_000_000_000 and most * percent >= 1_199_999_999_000
+  prove corrected <= F64(most) - 1.0
+
+  if raw == 0 {
+    prove if total.bits() == 0 { (total + corrected).bits() == 0 }
+  } else {
+    prove total + corrected >= 1.0
+  }
+
+  possible_totals_are_bounded(total + corrected, good_minutes + 1, percent)
 }
