@@ -17,7 +17,35 @@ const version: u32 = 2
 // did.
 const old_version: u32 = 1
 
+// Where each field of the header is.
+const version_at = 0
+const size_at = 4
+const channels_at = 12
+const save_number_at = 16
+const next_start_at = 24
+const closed_until_at = 32
+const next_serial_at = 40
+const lost_at = 48
+const waiting_at = 56
+const is_filling_at = 64
 const header_size = 68
+
+// Every version's header begins with this many bytes, which are the version and the size.
+const common_header_size = 12
+
+// Where each field of an hour is, from the start of that hour. There's a total for each channel.
+const number_at = 0
+const efficiency_at = 4
+const transit_at = 8
+const flow_at = 12
+const flags_at = 16
+const minimum_at = 20
+const reported_at = 21
+const good_at = 22
+const capped_at = 23
+const totals_at = 24
+const total_size = 8
+
 const checksum_size = 4
 
 // Why an area of flash has no save that can be restored.
@@ -51,20 +79,23 @@ pub fn Header.hours(self) -> Int {
   @waiting + if @is_filling { 1 } else { 0 }
 }
 
-fn hour_size<n>() -> Int { 24 + 8 * n }
+fn hour_size<n>() -> Int { totals_at + total_size * n }
 
 // Where an hour's bytes begin. The oldest has index 0.
 fn hour_offset<n>(index: Int) -> Int {
-  proved require 0 <= index * (24 + 8 * n) <= 1 << 60
+  proved require 0 <= index * (totals_at + total_size * n) <= 1 << 60
 
   header_size + index * hour_size<n>()
 }
 
 pub fn save_size<n>(hours: Int) -> Int {
-  proved require 0 <= hours * (24 + 8 * n) <= 1 << 60
+  proved require 0 <= hours * (totals_at + total_size * n) <= 1 << 60
 
   hour_offset<n>(hours) + checksum_size
 }
+
+// An array of `save_size(hours)` bytes, spelled out since a call can't give an array's size.
+pub type Buffer<n, hours> = [u8; header_size + hours * (totals_at + total_size * n) + checksum_size]
 
 pub fn write_header<n>(edit area: [u8], header: Header) {
   proved require has_room<n>(area, header.waiting + if header.is_filling { 1 } else { 0 })
@@ -72,16 +103,16 @@ pub fn write_header<n>(edit area: [u8], header: Header) {
   claim holds_header<n>(area, header) and has_this_version(area)
   claim every at in header_size..area.size { area[at] == (old area)[at] }
 
-  area.store_le32(0, version)
-  area.store_le64(4, u64(save_size<n>(header.hours())))
-  area.store_le32(12, u32(n))
-  area.store_le64(16, header.save_number)
-  area.store_le64(24, u64.wrap(header.next_start))
-  area.store_le64(32, u64.wrap(header.closed_until))
-  area.store_le64(40, header.next_serial)
-  area.store_le64(48, header.lost)
-  area.store_le64(56, u64(header.waiting))
-  area.store_le32(64, if header.is_filling { 1 } else { 0 })
+  area.store_le32(version_at, version)
+  area.store_le64(size_at, u64(save_size<n>(header.hours())))
+  area.store_le32(channels_at, u32(n))
+  area.store_le64(save_number_at, header.save_number)
+  area.store_le64(next_start_at, u64.wrap(header.next_start))
+  area.store_le64(closed_until_at, u64.wrap(header.closed_until))
+  area.store_le64(next_serial_at, header.next_serial)
+  area.store_le64(lost_at, header.lost)
+  area.store_le64(waiting_at, u64(header.waiting))
+  area.store_le32(is_filling_at, if header.is_filling { 1 } else { 0 })
 }
 
 // An hour's serial number isn't written, since it follows from its place.
@@ -96,25 +127,25 @@ pub fn write_hour<n>(edit area: [u8], index: Size, held: Hour<n>) {
   at = hour_offset<n>(index)
   for channel in 0..n {
     invariant every done in 0..channel {
-      area.load_le64(at + 24 + 8 * done) == held.totals.channels[done].bits()
+      area.load_le64(at + totals_at + total_size * done) == held.totals.channels[done].bits()
     }
 
     invariant every other in 0..area.size {
       if other < at or other >= at + hour_size<n>() { area[other] == (old area)[other] }
     }
 
-    area.store_le64(at + 24 + 8 * channel, held.totals.channels[channel].bits())
+    area.store_le64(at + totals_at + total_size * channel, held.totals.channels[channel].bits())
   }
 
-  area.store_le32(at, u32.wrap(held.number))
-  area.store_le32(at + 4, u32(held.settings.efficiency_percent))
-  area.store_le32(at + 8, held.settings.beam.transit_ns)
-  area.store_le32(at + 12, held.settings.beam.at_flow_ml_per_minute)
-  area.store_le32(at + 16, held.settings.disqualifying_flags)
-  area[at + 20] = u8(held.settings.min_good_minutes)
-  area[at + 21] = u8(held.reported_minutes)
-  area[at + 22] = u8(held.good_minutes)
-  area[at + 23] = u8(held.capped_minutes)
+  area.store_le32(at + number_at, u32.wrap(held.number))
+  area.store_le32(at + efficiency_at, u32(held.settings.efficiency_percent))
+  area.store_le32(at + transit_at, held.settings.beam.transit_ns)
+  area.store_le32(at + flow_at, held.settings.beam.at_flow_ml_per_minute)
+  area.store_le32(at + flags_at, held.settings.disqualifying_flags)
+  area[at + minimum_at] = u8(held.settings.min_good_minutes)
+  area[at + reported_at] = u8(held.reported_minutes)
+  area[at + good_at] = u8(held.good_minutes)
+  area[at + capped_at] = u8(held.capped_minutes)
 }
 
 pub fn write_checksum<n>(edit area: [u8], hours: Size) {
@@ -130,7 +161,7 @@ pub fn write_checksum<n>(edit area: [u8], hours: Size) {
 }
 
 // What the area gives as its save's number, which means nothing unless the save is usable.
-pub fn save_number(area: [u8]) -> u64 { area.le64(16) else 0 }
+pub fn save_number(area: [u8]) -> u64 { area.le64(save_number_at) else 0 }
 
 // Reads the header of the save at the start of the area, if that's whole, and has a known version
 // and n channels.
@@ -149,23 +180,26 @@ pub fn read_header<n>(area: [u8]) -> Header fails Unusable {
 
   // Every version has its size and its checksum in the same places. They're tested first, so that
   // damage to the version or the channels isn't taken for another kind of save.
-  size = area.le64(4) else fail :damaged
-  if not (12 + checksum_size <= size <= u64(area.size)) { fail :damaged }
+  size = area.le64(size_at) else fail :damaged
+  if not (common_header_size + checksum_size <= size <= u64(area.size)) { fail :damaged }
   end = Int(size) - checksum_size
   if crc.crc32(0, area[..end]) != area.load_le32(end) { fail :damaged }
-  if area.load_le32(0) != version and area.load_le32(0) != old_version { fail :unknown_version }
-  if end < header_size { fail :damaged }
-  if area.load_le32(12) != n { fail :other_channels }
+  if area.load_le32(version_at) != version and area.load_le32(version_at) != old_version {
+    fail :unknown_version
+  }
 
-  waiting = area.load_le64(56)
-  filling = area.load_le32(64)
+  if end < header_size { fail :damaged }
+  if area.load_le32(channels_at) != n { fail :other_channels }
+
+  waiting = area.load_le64(waiting_at)
+  filling = area.load_le32(is_filling_at)
   if waiting > u64(end / hour_size<n>()) or filling > 1 { fail :damaged }
   header = Header {
-    save_number: area.load_le64(16),
-    next_start: Int.wrap(area.load_le64(24)),
-    closed_until: Int.wrap(area.load_le64(32)),
-    next_serial: area.load_le64(40),
-    lost: area.load_le64(48),
+    save_number: area.load_le64(save_number_at),
+    next_start: Int.wrap(area.load_le64(next_start_at)),
+    closed_until: Int.wrap(area.load_le64(closed_until_at)),
+    next_serial: area.load_le64(next_serial_at),
+    lost: area.load_le64(lost_at),
     waiting: Int(waiting),
     is_filling: filling == 1,
   }
@@ -192,49 +226,51 @@ pub fn read_hour<n>(area: [u8], index: Size, serial: u64) -> Hour<n>? {
   }
 
   at = hour_offset<n>(index)
-  (number, percent) = if area.load_le32(0) == old_version {
-    (Int.wrap(area.load_le64(at)), 100)
+  (number, percent) = if area.load_le32(version_at) == old_version {
+    (Int.wrap(area.load_le64(at + number_at)), 100)
   } else {
-    (Int(i32.wrap(area.load_le32(at))), Int(area.load_le32(at + 4)))
+    (Int(i32.wrap(area.load_le32(at + number_at))), Int(area.load_le32(at + efficiency_at)))
   }
 
   settings = Settings {
     beam: Beam {
-      transit_ns: try Positive.of(area.load_le32(at + 8)),
-      at_flow_ml_per_minute: try Positive.of(area.load_le32(at + 12)),
+      transit_ns: try Positive.of(area.load_le32(at + transit_at)),
+      at_flow_ml_per_minute: try Positive.of(area.load_le32(at + flow_at)),
     },
-    disqualifying_flags: area.load_le32(at + 16),
-    min_good_minutes: try MinGoodMinutes.of(Int(area[at + 20])),
+    disqualifying_flags: area.load_le32(at + flags_at),
+    min_good_minutes: try MinGoodMinutes.of(Int(area[at + minimum_at])),
     efficiency_percent: try EfficiencyPercent.of(percent),
   }
 
   var channels = [0.0; n]
   for channel in 0..n {
-    channels[channel] = F64.from_bits(area.load_le64(at + 24 + 8 * channel))
+    channels[channel] = F64.from_bits(area.load_le64(at + totals_at + total_size * channel))
   }
 
   Hour.restored(number, settings, serial, Tally {
-    reported_minutes: Int(area[at + 21]),
-    good_minutes: Int(area[at + 22]),
-    capped_minutes: Int(area[at + 23]),
+    reported_minutes: Int(area[at + reported_at]),
+    good_minutes: Int(area[at + good_at]),
+    capped_minutes: Int(area[at + capped_at]),
     totals: Counts { channels },
   })
 }
 
 // ## The layout, for claims
+//
+// These spell out README.md's figures on purpose, so that a slip in a constant above fails a proof.
 
-pub spec fn end_of_hours<n>(hours: Int) -> Int { header_size + hours * (24 + 8 * n) }
+pub spec fn end_of_hours<n>(hours: Int) -> Int { 68 + hours * (24 + 8 * n) }
 
 pub spec fn has_room<n>(area: [u8], hours: Int) -> Bool {
-  0 <= hours and end_of_hours<n>(hours) + checksum_size <= area.size
+  0 <= hours and end_of_hours<n>(hours) + 4 <= area.size
 }
 
-pub spec fn has_this_version(area: [u8]) -> Bool { area.le32(0) == version }
+pub spec fn has_this_version(area: [u8]) -> Bool { area.le32(0) == 2 }
 
 pub spec fn holds_header<n>(area: [u8], header: Header) -> Bool {
   has_room<n>(area, header.hours())
-    and (area.load_le32(0) == version or area.load_le32(0) == old_version)
-    and area.load_le64(4) == end_of_hours<n>(header.hours()) + checksum_size
+    and (area.load_le32(0) == 2 or area.load_le32(0) == 1)
+    and area.load_le64(4) == end_of_hours<n>(header.hours()) + 4
     and area.load_le32(12) == n
     and area.load_le64(16) == header.save_number
     and Int.wrap(area.load_le64(24)) == header.next_start
@@ -249,7 +285,7 @@ pub spec fn holds_hour<n>(area: [u8], index: Int, held: Hour<n>) -> Bool {
   at = end_of_hours<n>(index)
   0 <= index
     and has_room<n>(area, index + 1)
-    and (if area.load_le32(0) == old_version {
+    and (if area.load_le32(0) == 1 {
       Int.wrap(area.load_le64(at)) == held.number and held.settings.efficiency_percent == 100
     } else {
       i32.wrap(area.load_le32(at)) == held.number

@@ -2,7 +2,8 @@
 
 part of particles
 
-pub type SaveBuffer<n, capacity> = [u8; 72 + (capacity + 1) * (24 + 8 * n)]
+// It has room for a full backlog, and the hour that's being filled.
+pub type SaveBuffer<n, capacity> = layout.Buffer<n, capacity + 1>
 
 // A save was refused, since it needs more bytes than the buffer has.
 pub data BufferTooSmall { needed: Int }
@@ -38,15 +39,17 @@ pub fn Averager.max_save_size<n, capacity>() -> Int {
   layout.save_size<n>(capacity + 1)
 }
 
-// An array of that many bytes, since a call can't give the size of one.
+// Returns an array of that many bytes.
 pub fn Averager.save_buffer<n, capacity>() -> SaveBuffer<n, capacity> {
   claim never allocates
   claim never frees
   claim terminates
   claim never panics
 
-  [0; 72 + (capacity + 1) * (24 + 8 * n)]
+  zeros()
 }
+
+fn zeros<size>() -> [u8; size] { [0; size] }
 
 // Writes a save at the start of the buffer, and returns its size. It changes the averager only to
 // number the save, so call it on the averager itself, and not on a copy.
@@ -59,6 +62,8 @@ pub fn Averager.save<n, capacity>(edit self, edit buffer: [u8]) -> Size fails Bu
   claim fails == (buffer.size < layout.save_size<n>((old self).header().hours()))
   claim if buffer.size >= Averager<n, capacity>.max_save_size() { succeeds }
   claim if fails { identical(self, old self) and buffer == old buffer }
+
+  // The size is README.md's formula, with its own figures on purpose.
   claim if succeeds {
     result == 72 + (24 + 8 * n) * (@finished.size + if @current is none { 0 } else { 1 })
       and buffer[result..] == (old buffer)[result..]

@@ -24,6 +24,7 @@ test "the size that's given beforehand is just enough for a full averager" {
   add_range(edit averager, at(6, 0), at(6 + 168, 0), 1h)
   expect waiting(averager).size == 168 and averager.current is not none
   expect averager.save(edit buffer) == Averager<32, 168>.max_save_size()
+  expect buffer.size == Averager<32, 168>.max_save_size()
 }
 
 // The bytes were worked out from README.md's table by another program.
