@@ -10,12 +10,12 @@ import ./counts { Counts }
 import ./efficiency { EfficiencyPercent }
 import ./hour { Hour, MinGoodMinutes, Settings, Tally }
 
-const version: u32 = 2
+// Saves of version 1 are still read. Their hours have no efficiency, and their numbers take eight
+// bytes. Version 2 gives four of those to the efficiency, so that a save needs no more flash than
+// it did.
+pub type Version = u32 where 1 <= it <= 2
 
-// Saves of this version are still read. Their hours have no efficiency, and their numbers take
-// eight bytes. The efficiency now has four of those, so that a save needs no more flash than it
-// did.
-const old_version: u32 = 1
+pub const current_version: Version = 2
 
 // Where each field of the header is.
 const version_at = 0
@@ -64,6 +64,7 @@ Unusable is Shown {
 
 // What a save says apart from its hours.
 pub data Header {
+  version: Version,
   // Counts an averager's saves, so that the later of two is known without a clock.
   save_number: u64,
   next_start: Int,
@@ -100,10 +101,10 @@ pub type Buffer<n, hours> = [u8; header_size + hours * (totals_at + total_size *
 pub fn write_header<n>(edit area: [u8], header: Header) {
   proved require has_room<n>(area, header.waiting + if header.is_filling { 1 } else { 0 })
 
-  claim holds_header<n>(area, header) and has_this_version(area)
+  claim holds_header<n>(area, header) and has_version(area, header.version)
   claim every at in header_size..area.size { area[at] == (old area)[at] }
 
-  area.store_le32(version_at, version)
+  area.store_le32(version_at, header.version)
   area.store_le64(size_at, u64(save_size<n>(header.hours())))
   area.store_le32(channels_at, u32(n))
   area.store_le64(save_number_at, header.save_number)
@@ -117,7 +118,7 @@ pub fn write_header<n>(edit area: [u8], header: Header) {
 
 // An hour's serial number isn't written, since it follows from its place.
 pub fn write_hour<n>(edit area: [u8], index: Size, held: Hour<n>) {
-  proved require has_room<n>(area, index + 1) and has_this_version(area)
+  proved require has_room<n>(area, index + 1) and has_version(area, 2)
   proved require i32.of(held.number) is not none
 
   claim holds_hour(area, index, held)
@@ -167,12 +168,14 @@ pub fn save_number(area: [u8]) -> u64 { area.le64(save_number_at) else 0 }
 // and n channels.
 pub fn read_header<n>(area: [u8]) -> Header fails Unusable {
   claim if succeeds {
-    holds_header<n>(area, result) and holds_checksum<n>(area, result.hours())
+    holds_header<n>(area, result)
+      and holds_checksum<n>(area, result.hours())
+      and has_version(area, result.version)
   }
 
   claim every header: Header {
     if holds_header<n>(area, header) and holds_checksum<n>(area, header.hours()) {
-      succeeds and result == header
+      succeeds and result == Header { ..header, version: result.version }
     }
   }
 
@@ -184,10 +187,7 @@ pub fn read_header<n>(area: [u8]) -> Header fails Unusable {
   if not (common_header_size + checksum_size <= size <= u64(area.size)) { fail :damaged }
   end = Int(size) - checksum_size
   if crc.crc32(0, area[..end]) != area.load_le32(end) { fail :damaged }
-  if area.load_le32(version_at) != version and area.load_le32(version_at) != old_version {
-    fail :unknown_version
-  }
-
+  version = Version.of(area.load_le32(version_at)) else fail :unknown_version
   if end < header_size { fail :damaged }
   if area.load_le32(channels_at) != n { fail :other_channels }
 
@@ -195,6 +195,7 @@ pub fn read_header<n>(area: [u8]) -> Header fails Unusable {
   filling = area.load_le32(is_filling_at)
   if waiting > u64(end / hour_size<n>()) or filling > 1 { fail :damaged }
   header = Header {
+    version,
     save_number: area.load_le64(save_number_at),
     next_start: Int.wrap(area.load_le64(next_start_at)),
     closed_until: Int.wrap(area.load_le64(closed_until_at)),
@@ -209,8 +210,8 @@ pub fn read_header<n>(area: [u8]) -> Header fails Unusable {
 }
 
 // Returns none if the hour's figures are impossible.
-pub fn read_hour<n>(area: [u8], index: Size, serial: u64) -> Hour<n>? {
-  proved require has_room<n>(area, index + 1)
+pub fn read_hour<n>(area: [u8], version: Version, index: Size, serial: u64) -> Hour<n>? {
+  proved require has_room<n>(area, index + 1) and has_version(area, version)
 
   claim terminates
   claim never panics
@@ -226,7 +227,7 @@ pub fn read_hour<n>(area: [u8], index: Size, serial: u64) -> Hour<n>? {
   }
 
   at = hour_offset<n>(index)
-  (number, percent) = if area.load_le32(version_at) == old_version {
+  (number, percent) = if version == 1 {
     (Int.wrap(area.load_le64(at + number_at)), 100)
   } else {
     (Int(i32.wrap(area.load_le32(at + number_at))), Int(area.load_le32(at + efficiency_at)))
@@ -265,8 +266,9 @@ pub spec fn has_room<n>(area: [u8], hours: Int) -> Bool {
   0 <= hours and end_of_hours<n>(hours) + 4 <= area.size
 }
 
-pub spec fn has_this_version(area: [u8]) -> Bool { area.le32(0) == 2 }
+pub spec fn has_version(area: [u8], version: u32) -> Bool { area.le32(0) == version }
 
+// It allows either version, whichever the header names, since their headers are laid out alike.
 pub spec fn holds_header<n>(area: [u8], header: Header) -> Bool {
   has_room<n>(area, header.hours())
     and (area.load_le32(0) == 2 or area.load_le32(0) == 1)

@@ -70,7 +70,7 @@ pub fn Averager.save<n, capacity>(edit self, edit buffer: [u8]) -> Size fails Bu
       and identical(self, Averager { ..old self, save_number: old @save_number +% 1 })
   }
 
-  claim if succeeds { @is_saved_in(buffer) and layout.has_this_version(buffer) }
+  claim if succeeds { @is_saved_in(buffer) and layout.has_version(buffer, 2) }
 
   header = Header { ..@header(), save_number: @save_number +% 1 }
   size = layout.save_size<n>(header.hours())
@@ -79,7 +79,7 @@ pub fn Averager.save<n, capacity>(edit self, edit buffer: [u8]) -> Size fails Bu
   layout.write_header<n>(edit buffer, header)
   for index in 0..header.hours() {
     invariant layout.holds_header<n>(buffer, header) and @has_hours_in(buffer, index)
-    invariant layout.has_this_version(buffer)
+    invariant layout.has_version(buffer, 2)
     invariant every at in size..buffer.size { buffer[at] == (old buffer)[at] }
 
     spec before = buffer
@@ -194,11 +194,13 @@ fn Averager.read<n, capacity>(area: [u8], settings: Settings) -> Averager<n, cap
 
 fn read_held_hour<n>(area: [u8], header: Header, index: Size) -> Hour<n>? {
   proved require layout.has_room<n>(area, index + 1) and index <= header.waiting
+  proved require layout.has_version(area, header.version)
 
   claim terminates
   claim never panics
 
-  held = try layout.read_hour<n>(area, index, header.next_serial -% u64(header.waiting - index))
+  serial = header.next_serial -% u64(header.waiting - index)
+  held = try layout.read_hour<n>(area, header.version, index, serial)
   if could_be_held(held) { held } else { none }
 }
 
@@ -229,6 +231,7 @@ fn are_possible_times<n>(next_start: Int, closed_until: Int, current: Hour<n>?) 
 
 fn Averager.header<n, capacity>(self) -> Header {
   Header {
+    version: layout.current_version,
     save_number: @save_number,
     next_start: @next_start,
     closed_until: @closed_until,
