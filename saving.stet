@@ -119,25 +119,13 @@ pub fn Averager.restore<n, capacity>(
       and result.averager.is_restored_from(if result.area is :first { first } else { second })
   }
 
-  // The later save is tried first, so that only one averager is ever built. If either number is
-  // garbage, then that save is unusable, and the order doesn't matter.
-  is_second_later = Int.wrap(layout.save_number(second) -% layout.save_number(first)) > 0
-  later: Area = if is_second_later { :second } else { :first }
+  // The later save is tried first, and then the other, so that only one averager is ever built.
+  areas = later_first(first, second)
   var refusal = NoUsableSave { first: :blank, second: :blank }
-  for attempt in 0..2 {
-    invariant if attempt >= 1 {
-      not is_usable<n>(if is_second_later { second } else { first })
-    }
+  for tried, area in areas {
+    invariant every at in 0..tried { not is_usable<n>(areas[at].bytes(first, second)) }
 
-    invariant if attempt == 2 {
-      not is_usable<n>(if is_second_later { first } else { second })
-    }
-
-    area = if attempt == 0 { later } else { later.other() }
-    averager = Averager<n, capacity>.read(
-      if area is :first { first } else { second },
-      settings,
-    ) catch reason {
+    averager = Averager<n, capacity>.read(area.bytes(first, second), settings) catch reason {
       if area is :first { refusal.first = reason } else { refusal.second = reason }
       continue
     }
@@ -146,6 +134,17 @@ pub fn Averager.restore<n, capacity>(
   }
 
   fail refusal
+}
+
+// Orders the areas by their saves' numbers, counting around. If either number is garbage, then that
+// save is unusable, and the order doesn't matter.
+fn later_first(first: [u8], second: [u8]) -> [Area; 2] {
+  lead = Int.wrap(layout.save_number(second) -% layout.save_number(first))
+  if lead > 0 { [:second, :first] } else { [:first, :second] }
+}
+
+fn Area.bytes(self, first: [u8], second: [u8]) -> [u8] {
+  if self is :first { first } else { second }
 }
 
 fn Averager.read<n, capacity>(area: [u8], settings: Settings) -> Averager<n, capacity>
