@@ -89,6 +89,13 @@ test "a minute is accepted from the moment that it starts, and no sooner" {
   expect site.station.averager.current?.good_minutes == 2
 }
 
+test "a counter whose own clock is over a minute ahead has every minute refused" {
+  var site = Site.new()
+  for start in times(at(6, 0), at(7, 0)) { site.pass(minute_at(start + 61s), start + 1m) }
+  expect Log.lines.size == 61 and Log.lines.all(line => line.contains("in the future"))
+  expect site.station.averager.current is none and site.uploads() == []
+}
+
 test "one minute with a wrong date doesn't split an hour" {
   var site = Site.new()
   site.add(at(6, 0), at(6, 29))

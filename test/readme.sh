@@ -11,6 +11,10 @@ expect_printed() {
 }
 
 new_caller
+readme_file example.stet > src/main.stet
+stet release
+expect_printed "2027-01-07T06:00:00.000Z: 26152.2 from 60 good minutes"
+
 readme_file station.stet > src/station.stet
 
 # Inside the package's own folder, the import has no scope.
