@@ -22,7 +22,7 @@ None.
 - The clock is believed at its first reading, so one that's too late can finish the current hour. If it was passed to `finish_if_over`, the rest of that hour's minutes are refused.
 - The loop's 5 quiet minutes are measured by the station's clock. If that's set forward they pass sooner, and if it's set back they take that much longer, unless a minute is accepted first.
 - When the loop restarts the averager for a clock that was set back, it waits for no quiet minutes first. The minute that showed the change counts as accepted.
-- Two reports of one clock hour have different serial numbers. Each is judged by its own minutes, and they're never merged.
+- After a restart, a clock hour may be reported again, under a new `serial`. Each report is judged by its own minutes, and they're never merged.
 - A confirmation does nothing unless all of its settings match the oldest waiting hour's, and not just the efficiency.
 - Corrected counts keep their fractions.
 - A count that's held at its raw count isn't marked in any way, and its minute isn't capped for that.
