@@ -53,6 +53,7 @@ pub fn next_start_after(start: Moment, expected: Int) -> Int {
 // Whether `next_start_after` could give this time, after at least that many minutes in that hour.
 pub fn could_be_due(next_start: Int, hour_number: HourNumber, minutes: Int) -> Bool {
   require 1 <= minutes <= max_minutes
+  proved require 1 <= minutes <= max_minutes
 
   // The first minute may start half a minute before its hour, and takes a whole minute. Each later
   // one takes at least 59 seconds. That comes to 59 seconds a minute less 29, as the claims put it.
