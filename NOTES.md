@@ -23,7 +23,7 @@ None.
 - The loop's 5 quiet minutes are measured by the station's clock. If that's set forward they pass sooner, and if it's set back they take that much longer, unless a minute is accepted first.
 - When the loop restarts the averager for a clock that was set back, it waits for no quiet minutes first. The minute that showed the change counts as accepted.
 - After a restart, a clock hour may be reported again, under a new `serial`. Each report is judged by its own minutes, and they're never merged.
-- A confirmation does nothing unless all of its settings match the oldest waiting hour's, and not just the efficiency.
+- A confirmation only counts if it has the oldest waiting hour's `serial`, time, settings, counts of minutes and totals. So one of an early copy of the current hour does nothing.
 - Corrected counts keep their fractions.
 - A count that's held at its raw count isn't marked in any way, and its minute isn't capped for that.
 - Of two usable saves with the same number, as when one save is written to both areas, the first area's is used.

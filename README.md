@@ -40,9 +40,9 @@ That prints `2027-01-07T06:00:00.000Z: 26152.2 from 60 good minutes`. A real sta
 ## Calls
 | Call | What it does |
 |-|-|
-| `add(minute)` | Returns `:good` or `:capped` with the corrected counts, or `:dropped`. The first minute of a later hour finishes the current one. A minute may start on any second. One that's repeated, or starts over 30 seconds before the next is due, fails with `OutOfOrder`. |
+| `add(minute)` | Returns `:good` or `:capped` with the corrected counts, or `:dropped`. The first minute of a later hour finishes the current one. A minute may start on any second. One that's repeated, or starts over 30 seconds before the next is due, fails with `OutOfOrder`, whose `behind` says how long before, to the nearest minute. |
 | `next_upload()` | Returns the oldest finished hour, valid or not. |
-| `confirm_upload(hour)` | Forgets that hour, if it's still the oldest. Call it once the upload has succeeded. |
+| `confirm_upload(hour)` | Forgets that hour if it's still the oldest, and otherwise does nothing. Call it once the upload has succeeded. |
 | `lost_hours()` | Counts the hours that were pushed out, oldest first, because too many were waiting. |
 | `finish_if_over(now)` | Finishes the current hour if it ended at least a minute ago. Call it only once the counter has gone silent, since the rest of that hour's minutes are refused afterward. |
 | `restart()` | Finishes the current hour as it stands, and accepts any time next. Call it when the clock is set back. Don't call it before a shutdown, or just because a minute was refused: that splits the hour, and lets repeats in. |
@@ -294,38 +294,23 @@ Even with a right checksum, a save is damaged if it has any of these:
 With 32 channels on an x86-64 server, the programs in bench/ measured about 0.2 µs to add a minute, and 0.6 µs close to the peak. The correction takes at most 32 steps. With 168 hours waiting, it took about 4 µs to save their 47 KB, and 20 µs to restore them. Like `new`, `restore` returns the averager by value, so the stack needs room for it.
 
 ## What's proved
-**Hours and counts**
-- An hour is valid exactly when its minutes with no disqualifying bit reach the minimum, both by the settings that it began with. Only a valid hour has averages, which are its totals divided by its good minutes.
-- Each channel's total is the sum of the good minutes' corrected counts, just as `add` returned them, added in order as 64-bit floats. It's never negative, infinite or NaN. `capped_minutes` counts the minutes that `add` called `:capped`.
-- The efficiency is applied as described above, and at 100% it changes no bit. It never changes which minutes are good or capped, or which hours are valid.
-- A corrected count is never below its raw count. Nor is it above 2.72 times that at 100%, or 273 / `efficiency_percent` times at any other efficiency.
+`stet prove --list-claims` prints the exact claims behind these.
 
-**Time**
-- A minute is refused exactly when it starts over 30 seconds before the next one is due (NOTES.md says when that is). That changes nothing, and `behind` says how long before, to the nearest minute.
-- A new averager never refuses a working counter's minutes, **so long as each arrives within 30 seconds of its end.** The counter's clock may be slow, or up to a second a minute fast, and each start may be up to 29 seconds late by that clock.
-- An accepted minute goes into the clock hour that has its middle, and `start()` is when that hour begins. The hour of the earliest `Moment`, some 18,000 years ago, gives that moment instead.
-- No hour reaches its minimum on minutes that mostly overlap. Two that are k apart in an hour's order start at least 59k - 29 seconds apart, and an hour has at most 62.
-- Once a minute is accepted, even as a dropped one, it's refused from then on, as is any that starts less than 30 seconds after it. No clock hour is split into two reports. Both stop at `restart()`, after which a repeat is counted in a second report.
-
-**Uploads**
-- Finished hours wait in order and unchanged. The oldest leaves only when it's confirmed, or when there's no room for a new one, and then `lost_hours()` goes up by one.
-- No two hours that an averager holds have the same `serial`. The numbers carry on from a restored save, so one that was used since that save is used again. They start over with each new averager, and after 2^64 hours.
-- Whatever calls come between `next_upload` and `confirm_upload`, the confirmation forgets that very hour if it's still the oldest, and otherwise changes nothing. No other confirmation does anything, unless it has the oldest hour's serial number, start, validity, efficiency, counts of minutes and totals.
-
-**Saving and restoring**
-- A save is refused exactly when it doesn't fit, and then nothing changes. `max_save_size()` bytes are always enough. A save touches no byte after its end, and changes nothing in the averager but its count of saves.
-- Restoring is refused exactly when neither area has a usable save, which is one that passes the package's checks. It uses the only usable save, or the one with the later number, and says which. Each save's number follows the last that the averager made or was restored from.
-- A save that's written whole is usable, whatever bytes follow it, until 2^63 hours have been finished. It restores the same times, serial numbers and hours, to the last bit. With a smaller capacity only the oldest hours are gone, and each is counted as lost. Hours from a save of version 1 are at 100%.
-- With the same settings and capacity, whatever calls follow, the restored averager answers each minute and shows each hour as the saved one would have.
-
-**Memory and panics**
-- `Averager.new`, every call in the table of calls, an hour's `start()`, `is_valid()` and `averages()`, and `Beam.correct` always end, and never allocate or free memory. Putting a refusal into words does allocate, as the loop's log lines do.
-- None of those calls panics, apart from the two cases under "What's checked at run time". So no bytes make `restore` panic.
+- **Hours.** An hour is valid exactly when its minutes with no disqualifying bit reach its minimum. Its totals are the sum of those minutes' corrected counts, added in order as 64-bit floats, and are never negative, infinite or NaN. Only a valid hour has averages, which are its totals divided by its good minutes.
+- **Counts.** A corrected count is never below its raw count, nor above 273 / `efficiency_percent` times that. The efficiency is applied as described above. It changes no bit at 100%, and never changes which minutes are good or capped, or which hours are valid.
+- **Time.** A minute is refused exactly when it starts over 30 seconds before the next is due (NOTES.md says when that is), and that changes nothing. Any other goes into the clock hour that has its middle. An hour has at most 62 minutes, and can't be filled by ones that mostly overlap. Unless you call `restart()`, no minute is accepted twice, even a dropped one, and no clock hour is split into two reports.
+- **A working counter.** A new averager refuses none of its minutes, **so long as each arrives within 30 seconds of its end.** Its clock may be slow, or up to a second a minute fast, and each start may be up to 29 seconds late by that clock.
+- **Uploads.** Finished hours wait in order and unchanged. The oldest leaves only when that very report is confirmed, however late, or when it's pushed out and counted as lost. No two hours that an averager holds have the same `serial`.
+- **Saving.** A save is refused exactly when it doesn't fit, and then nothing changes. `max_save_size()` bytes are always enough, and no byte after the save is touched.
+- **Restoring.** It uses the later of the saves that pass its checks, and is refused exactly when neither does. A whole save passes, and gives back its hours to the last bit, apart from the oldest if they no longer fit. With the same settings and capacity, the restored averager then answers each minute and shows each hour as the saved one would have.
+- **Memory and panics.** `Averager.new`, the calls in the table, an hour's `start()`, `is_valid()` and `averages()`, and `Beam.correct` always end, and never allocate or free memory. Putting a refusal into words does allocate, as the loop's log lines do. They panic only in the two cases under "What's checked at run time", so no bytes make `restore` panic.
 
 ### Where the proofs stop
 The proofs are checked for 1, 3, 16 and 32 channels, each with one or two capacities. The rules about several calls, which are in proved.stet, are checked for 32 channels and 168 hours, restored with a capacity of 24, 168 or 200. The code is the same for other sizes. To have your own build checked for using the heap, put `claim never allocates` and `claim never frees` on your function that calls the package.
 
 A save has an hour's figures, and not its minutes. So with other settings or another capacity, the rules about a restored hour start from those figures. Bytes that were made up, with a right checksum and possible figures, are believed.
+
+Serial numbers that were used since a restored save are used again. They start over with each new averager, and after 2^64 hours, and a save is usable only until 2^63 hours have been finished. The hour of the earliest `Moment`, some 18,000 years ago, gives that moment as its start.
 
 The proofs rely on the claims of Stet's standard library, and on memory not running out. They show that a call ends, and not how soon. That's only measured, by the benchmarks.
 
